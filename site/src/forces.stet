@@ -1,0 +1,93 @@
+// What the water does to one part of the craft. Forces are in newtons.
+import ./sea { Water }
+import ./vector { Vector }
+
+pub const gravity = 9.8
+
+// A liter of water has a mass of one kilogram, so a cubic meter has this many.
+const water_density = 1000.0
+
+// A flat surface is pressed in proportion to its angle to the flow, and most when it's broadside.
+const skimming_pressure = 1.3
+const broadside_pressure = 1.1
+
+// A rigid piece, described in the board's own frame, where x runs to the nose and y out of the
+// deck.
+pub data Part {
+  center: Vector,
+  // The way that its length runs. A scoop's mouth faces the opposite way.
+  heading: Vector = Vector { x: 1.0 },
+  length: F64,
+  height: F64,
+  kilograms: F64,
+  liters: F64,
+  // These four are areas in square meters. A flat surface skims, and the rest only resist the flow:
+  // along the part, across it, or into its mouth. They already allow for how streamlined it is.
+  flat_area: F64 = 0.0,
+  end_area: F64 = 0.0,
+  side_area: F64 = 0.0,
+  mouth_area: F64 = 0.0,
+}
+
+pub data Forces { buoyancy: Vector = Vector {}, lift: Vector = Vector {}, drag: Vector = Vector {} }
+pub Forces is vector
+
+pub fn Forces.total(self) -> Vector { @buoyancy + @lift + @drag }
+
+// How far a part reaches above and below its center, measured from a surface of this slope.
+pub fn reach(part: Part, heading: Vector, slope: F64) -> F64 {
+  tilt = (heading.y - slope * heading.x).abs()
+  (tilt * part.length + (1.0 - min(tilt, 1.0)) * part.height) / 2.0
+}
+
+// The share of a part that's under water, given the depth of its center.
+pub fn wet_share(depth: F64, reach: F64) -> F64 {
+  claim if depth <= -reach { result == 0.0 }
+  claim if depth > -reach and depth >= reach { result == 1.0 }
+
+  if depth <= -reach { return 0.0 }
+  if depth >= reach { return 1.0 }
+  (depth + reach) / (2.0 * reach)
+}
+
+// The water's forces on a part that now points along `heading` and moves at `velocity`.
+pub fn water_forces(part: Part, heading: Vector, velocity: Vector, water: Water) -> Forces {
+  // A part that's clear of the water gets nothing from it.
+  claim if water.depth <= -reach(part, heading, water.slope) { result == Forces {} }
+
+  wet = wet_share(water.depth, reach(part, heading, water.slope))
+  if wet == 0.0 { return Forces {} }
+
+  flow = water.velocity - velocity
+  Forces {
+    ..flow_forces(part, heading, flow, wet),
+    buoyancy: buoyancy(part.liters * wet, water.slope),
+  }
+}
+
+// Water pushes at right angles to its surface, so on a wave's face it pushes toward the shore too.
+fn buoyancy(wet_liters: F64, slope: F64) -> Vector {
+  Vector { x: -slope, y: 1.0 } * (wet_liters * gravity / (1.0 + slope * slope))
+}
+
+// `flow` is the water's velocity as the part feels it. Drag is the force along the flow, and lift
+// is the force across it. Nothing here knows how fast the part is moving over the sand.
+fn flow_forces(part: Part, heading: Vector, flow: Vector, wet: F64) -> Forces {
+  claim if flow == Vector {} { result == Forces {} }
+
+  speed_squared = flow.dot(flow)
+  if speed_squared == 0.0 { return Forces {} }
+
+  along = flow.dot(heading)
+  across = flow.dot(heading.normal())
+  end_area = if along > 0.0 { part.end_area + part.mouth_area } else { part.end_area }
+  pressure = skimming_pressure * along.abs() + broadside_pressure * across.abs()
+  push = Vector {
+    x: end_area * along.abs() * along,
+    y: (part.flat_area * pressure + part.side_area * across.abs()) * across,
+  }
+
+  force = push.turned(heading) * (wet * water_density / 2.0)
+  drag = flow * (force.dot(flow) / speed_squared)
+  Forces { lift: force - drag, drag }
+}
