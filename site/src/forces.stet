@@ -11,6 +11,9 @@ const water_density = 1000.0
 const skimming_pressure = 1.3
 const broadside_pressure = 1.1
 
+// A surface that bobs loses energy to the ripples that it makes, however slowly it moves.
+const ripple_pressure = 0.2
+
 // A rigid piece, described in the board's own frame, where x runs to the nose and y out of the
 // deck.
 pub data Part {
@@ -81,7 +84,7 @@ fn flow_forces(part: Part, heading: Vector, flow: Vector, wet: F64) -> Forces {
   along = flow.dot(heading)
   across = flow.dot(heading.normal())
   end_area = if along > 0.0 { part.end_area + part.mouth_area } else { part.end_area }
-  pressure = skimming_pressure * along.abs() + broadside_pressure * across.abs()
+  pressure = ripple_pressure + skimming_pressure * along.abs() + broadside_pressure * across.abs()
   push = Vector {
     x: end_area * along.abs() * along,
     y: (part.flat_area * pressure + part.side_area * across.abs()) * across,

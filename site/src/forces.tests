@@ -29,13 +29,13 @@ test "on a wave's face, buoyancy leans toward the shore" {
   expect is_near(forces.buoyancy, Vector { x: 7.84, y: 15.68 })
 }
 
-test "a tray that's tipped up lifts, and four times as hard at twice the speed" {
+test "a tray that's tipped up lifts, and nearly four times as hard at twice the speed" {
   // At 2 m/s, the flow is 1.6 m/s along this tray and 1.2 m/s across it. The force at right angles
-  // to the tray is 500 * 0.1 * (1.3 * 1.6 + 1.1 * 1.2) * 1.2 = 204.
+  // to the tray is 500 * 0.1 * (0.2 + 1.3 * 1.6 + 1.1 * 1.2) * 1.2 = 216. At 4 m/s it is 840.
   heading = Vector { x: 0.8, y: 0.6 }
   slow = water_forces(tray, heading, Vector { x: 2.0 }, deep)
-  expect is_near(slow.lift, Vector { y: 163.2 }) and is_near(slow.drag, Vector { x: -122.4 })
-  expect is_near(water_forces(tray, heading, Vector { x: 4.0 }, deep).lift, slow.lift * 4.0)
+  expect is_near(slow.lift, Vector { y: 172.8 }) and is_near(slow.drag, Vector { x: -129.6 })
+  expect is_near(water_forces(tray, heading, Vector { x: 4.0 }, deep).lift, Vector { y: 672.0 })
 }
 
 test "a tray that's tipped down dives" {
