@@ -20,7 +20,7 @@ pub table Item | label: Str | kind: Kind | kilograms: F64 | liters: F64 | length
   baking_sheet | "Baking sheet"    | :tray   | 0.5  | 0.1 | 0.28 | 0.015
   dustpan      | "Dustpan"         | :scoop  | 0.2  | 0.2 | 0.24 | 0.1
   saucepan     | "Saucepan"        | :scoop  | 0.8  | 0.1 | 0.13 | 0.16
-  iron         | "Sliding iron"    | :weight | 2.2  | 0.6 | 0.22 | 0.12
+  iron         | "Sliding iron"    | :weight | 1.6  | 0.6 | 0.22 | 0.12
   brick        | "Doorstop brick"  | :weight | 2.5  | 1.2 | 0.2  | 0.07
   sock         | "Sock of coins"   | :weight | 1.0  | 0.2 | 0.16 | 0.08
 }

@@ -17,10 +17,14 @@ const station_gap = 0.15
 const strip_count = 8
 const board_width = 0.38
 const board_kilograms_a_square_meter = 7.0
-const board_liters_a_square_meter = 13.0
-const felt_friction = 0.012
-const tray_friction = 0.004
-const tray_width = 0.28
+const board_liters_a_square_meter = 10.0
+
+// Water leaks through the felt and the mesh, so the board skims worse than a tray and drags more.
+const felt_tightness = 0.6
+const felt_friction = 0.022
+const tray_friction = 0.003
+const tray_width = 0.42
+const scoop_mouth_area = 0.05
 
 const leg_length = 0.9
 const leg_crossing_x = -0.1
@@ -111,7 +115,7 @@ fn strips(nose: Bend) -> List<Part> {
       height: board_thickness,
       kilograms: area * board_kilograms_a_square_meter,
       liters: area * board_liters_a_square_meter,
-      flat_area: area,
+      flat_area: area * felt_tightness,
       end_area: area * felt_friction,
     }
   })
@@ -138,7 +142,7 @@ fn leg_parts(leg: Leg) -> List<Part> {
     kilograms: leg_kilograms / 2.0,
     liters: 0.15,
     end_area: 0.0001,
-    side_area: 0.006,
+    side_area: 0.003,
   })
 }
 
@@ -175,14 +179,14 @@ pub fn item_part(design: Design, item: Item, fitting: Fitting) -> Part {
     height: item.height,
     kilograms: item.kilograms,
     liters: item.liters,
-    end_area: 0.2 * item.height * item.height,
-    side_area: 0.6 * item.height * item.length,
+    end_area: 0.14 * item.height * item.height,
+    side_area: 0.5 * item.height * item.length,
   }
 
   tray_area = item.length * tray_width
   match item.kind {
     :tray => Part { ..solid, flat_area: tray_area, end_area: tray_area * tray_friction }
-    :scoop => Part { ..solid, mouth_area: 0.05 }
+    :scoop => Part { ..solid, mouth_area: scoop_mouth_area }
     :float | :weight => solid
   }
 }

@@ -1,9 +1,9 @@
 fn is_at(point: Vector, x: F64, y: F64) -> Bool { (point - Vector { x, y }).length() < 1e-3 }
 
-// The board is 0.492 square meters, at 7 kg and 13 liters each. The legs add 1.6 kg and 0.6 liters.
+// The board is 0.492 square meters, at 7 kg and 10 liters each. The legs add 1.6 kg and 0.6 liters.
 test "a bare board weighs a little less than the water that it can push aside" {
   craft = Craft(Design())
-  expect craft.kilograms().is_near(5.045, 0.001) and craft.liters().is_near(6.997, 0.001)
+  expect craft.kilograms().is_near(5.045, 0.001) and craft.liters().is_near(5.521, 0.001)
 }
 
 test "each attached item is counted once, however often it's been moved" (
@@ -18,7 +18,7 @@ test "each attached item is counted once, however often it's been moved" (
   extras = Item.all.filter(item => used.has(item))
   craft = Craft(design)
   expect craft.kilograms().is_near(5.045 + extras.sum(item => item.kilograms), 0.001)
-  expect craft.liters().is_near(6.997 + extras.sum(item => item.liters), 0.001)
+  expect craft.liters().is_near(5.521 + extras.sum(item => item.liters), 0.001)
 }
 
 test "bending the nose lifts its tip and its straps, and leaves the rest alone" {
@@ -43,7 +43,7 @@ test "the iron moves the balance point as it slides, and its rail stops at the e
   design.attach(:iron, :deck(1))
   craft = Craft(design)
   shift = craft.balance_point(0.2).x - craft.balance_point(0.0).x
-  expect shift.is_near(0.2 * 2.2 / 7.245, 0.001)
+  expect shift.is_near(0.2 * 1.6 / 6.645, 0.001)
 
   slider = craft.slider else panic("the iron is missing")
   expect slider.back_stop.is_near(-0.15, 1e-9) and slider.front_stop == 0.25

@@ -21,8 +21,8 @@ pub type Tilt = Int where -most_tilt <= it <= most_tilt
 
 // The stiffness of the iron's spring is in newtons a meter.
 pub table Spring | label: Str | stiffness: F64 {
-  slack          | "Slack"    | 25.0
-  lively         | "Lively"   | 80.0
+  slack          | "Slack"    | 30.0
+  lively         | "Lively"   | 90.0
   stiff          | "Stiff"    | 500.0
 }
 

@@ -30,7 +30,7 @@ test "at rest, buoyancy carries the whole weight and nothing skims" {
   craft = Craft(design)
   var motion = run(craft, Motion(craft), 12_000)
   forces = motion.step(craft, Sea.calm())
-  expect forces.buoyancy.y.is_near(7.445 * 9.8, 0.5)
+  expect forces.buoyancy.y.is_near(6.845 * 9.8, 0.5)
   expect forces.lift.length() < 0.1
 }
 
