@@ -48,6 +48,15 @@ pub fn Design.new() -> Design {
   Design {}
 }
 
+// The board that a new player finds. It catches a wave, but its flat nose is soon under.
+pub fn Design.starter() -> Design {
+  var design = Design()
+  design.attach(:jug, :belly(2))
+  design.attach(:lemonade, :belly(7))
+  design.attach(:iron, :deck(3))
+  design
+}
+
 pub fn all_spots() -> List<Spot> {
   var spots = List<Spot>()
   for station in 0..=last_station { spots.push(:deck(station)) }

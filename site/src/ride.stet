@@ -30,7 +30,7 @@ pub fn standing(sighting: Sighting) -> Standing {
 }
 
 // The rule, as the page words it.
-spec fn keeps_pace(sighting: Sighting, wave: Int) -> Bool {
+pub spec fn keeps_pace(sighting: Sighting, wave: Int) -> Bool {
   face = sighting.face else return false
   face.wave == wave
     and face.crest <= sighting.x <= face.foot
