@@ -60,7 +60,9 @@ fn Frame.is_stranded(self, sea: Sea) -> Bool {
   not @sighting.is_upright or @is_sunk() or @is_ashore(sea.shore)
 }
 
-pub fn Frame.is_sunk(self) -> Bool { @pose.middle.y < -0.7 }
+pub fn Frame.degrees_above_slope(self) -> F64 { (@pose.pitch - @slope).to_degrees() }
+
+fn Frame.is_sunk(self) -> Bool { @pose.middle.y < -0.7 }
 
 pub fn Frame.is_ashore(self, shore: F64) -> Bool { @pose.middle.x > shore - 4.0 }
 

@@ -1,0 +1,60 @@
+// Says how a voyage ended, and what to try next.
+import ./bath { Flotation }
+import ./ride { Ride, sightings_a_second, standing }
+import ./voyage { Frame, Voyage }
+
+// A board whose nose is this many degrees above the slope of the water is sitting on its tail.
+const tail_heavy_degrees = 3.0
+
+pub table Verdict | headline: Str                    | advice: Str {
+  sank            | "It sank"                        | "It weighs more than the water that it can push aside. Add a float, or take off a weight."
+  toppled         | "It toppled over"                | "It won't lie flat even in the bath. Move a float toward the heavy end."
+  buried          | "It buried its nose"             | "Bend the nose up, or move weight back and floats forward."
+  flipped         | "It flipped"                     | "Spread the floats toward both ends, or hang some weight lower."
+  tail_heavy      | "It never tipped forward enough" | "It sat on its tail while the waves rolled under. Move weight forward, or floats back."
+  draggy          | "The waves rolled under it"      | "It dragged too much to be caught. Lift the felt clear with floats beneath, fold the legs, or try a scoop."
+  outran          | "It shot out ahead of the wave"  | "It ran off the foot of the face. Move weight back to hold it higher."
+  dropped         | "The wave left it behind"        | "Drag caught up with it. Let a tray do the skimming, and keep less in the water."
+  ashore          | "It rode all the way in"         | "There's no more sea than that. Try it at another beach."
+}
+
+pub fn verdict(voyage: Voyage, flotation: Flotation, shore: F64) -> Verdict {
+  if voyage.ride is some(ride) { return how_ride_ended(voyage.frames, ride, shore) }
+  match flotation {
+    :sinks => :sank
+    :capsizes => :toppled
+    :floats => why_no_ride(voyage.frames)
+  }
+}
+
+fn how_ride_ended(frames: [Frame], ride: Ride, shore: F64) -> Verdict {
+  last = frames[ride.last]
+  if last.is_ashore(shore) { return :ashore }
+
+  // A dive takes a moment, and the board may slow down or leave the face before its nose is under.
+  if mishap(frames[ride.last..min(frames.size, ride.last + sightings_a_second)]) is some(cause) {
+    return cause
+  }
+
+  face = last.sighting.face else panic("a ride has no face")
+  if face.foot - last.sighting.x < 10 { :outran } else { :dropped }
+}
+
+fn why_no_ride(frames: [Frame]) -> Verdict {
+  if mishap(frames) is some(cause) { return cause }
+  fastest = frames.max_by(frame => frame.sighting.speed) else panic("a voyage has no frames")
+  if fastest.degrees_above_slope() > tail_heavy_degrees { :tail_heavy } else { :draggy }
+}
+
+// The first accident in these frames, since a dive often ends in a flip.
+fn mishap(frames: [Frame]) -> Verdict? {
+  for frame in frames {
+    match standing(frame.sighting) {
+      :nose_buried => return :buried
+      :capsized => return :flipped
+      else => continue
+    }
+  }
+
+  none
+}
