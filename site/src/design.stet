@@ -13,7 +13,7 @@ pub type Spot = deck(Station) | belly(Station) | back_foot | front_foot
 // These three are in degrees.
 pub const least_bend = -10
 pub const most_bend = 45
-pub const most_spread = 50
+pub const most_spread = 40
 pub const most_tilt = 20
 pub type Bend = Int where least_bend <= it <= most_bend
 pub type Spread = Int where 0 <= it <= most_spread
@@ -51,6 +51,7 @@ pub fn Design.new() -> Design {
 // The board that a new player finds. It catches a wave, but its flat nose is soon under.
 pub fn Design.starter() -> Design {
   var design = Design()
+  design.legs = 20
   design.attach(:jug, :belly(2))
   design.attach(:lemonade, :belly(7))
   design.attach(:iron, :deck(3))

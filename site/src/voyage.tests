@@ -40,6 +40,7 @@ test "drifting shoreward on waves that roll under isn't a ride" {
 
 test "the order of building makes no difference" {
   var backward = Design()
+  backward.legs = 20
   backward.attach(:iron, :deck(3))
   backward.attach(:lemonade, :belly(7))
   backward.attach(:jug, :belly(2))
