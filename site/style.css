@@ -41,10 +41,58 @@ main { display: grid; grid-template-columns: minmax(0, 1fr) 320px; gap: 16px; al
 canvas { display: block }
 .stage { width: 100%; height: clamp(300px, 100dvh - 290px, 640px); border-radius: 16px; box-shadow: 0 0 0 2px var(--ink) }
 
+.framed { position: relative }
+.heading { display: flex; gap: 8px; align-items: baseline; justify-content: space-between }
+.heading small { white-space: nowrap }
+
 /* The workshop */
+
+.tools { position: absolute; bottom: 10px; left: 10px; display: flex; gap: 6px }
+.tools button { background: #fffdf8 }
+
+.basket {
+  display: grid;
+  grid-template-columns: repeat(12, minmax(0, 1fr));
+  gap: 5px;
+  padding: 18px 10px 12px;
+  border: 2px solid var(--ink);
+  border-radius: 10px 10px 26px 26px;
+  background:
+    repeating-linear-gradient(115deg, #b9803f 0 7px, #d7a562 7px 14px) top / 100% 10px no-repeat,
+    repeating-conic-gradient(#dcae6c 0 25%, #c9954f 0 50%) 0 0 / 36px 14px;
+}
+
+.basket button {
+  display: grid;
+  align-content: start;
+  justify-items: center;
+  gap: 2px;
+  padding: 6px 0;
+  border-radius: 10px;
+  background: #fffdf8;
+  box-shadow: 0 2px 0 #8c5f2a;
+  font-size: 0.72rem;
+  line-height: 1.15;
+  text-align: center;
+  white-space: normal;
+  cursor: grab;
+  user-select: none;
+}
+
+.basket button.aboard { background: #ecd3a4; box-shadow: inset 0 2px 3px #8c5f2a88; cursor: pointer }
+.basket button.aboard canvas { opacity: 0.3; filter: grayscale(1) }
+.basket button[aria-pressed="true"] { background: var(--sunny) }
+.item-icon { width: 54px; height: 42px }
+
+.item-settings { min-height: 178px; align-content: start; outline: none }
+.placing { display: grid; grid-template-columns: minmax(0, 1fr) auto; gap: 8px }
 
 .slider { display: grid; grid-template-columns: 5.6em minmax(0, 1fr) 2.6em; gap: 8px; align-items: center }
 .slider output { font-variant-numeric: tabular-nums; text-align: right }
+
+@media (max-width: 1180px) {
+  .basket { grid-template-columns: repeat(6, minmax(0, 1fr)) }
+}
 
 @media (max-width: 860px) {
   .page { padding: 12px }

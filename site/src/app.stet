@@ -1,4 +1,6 @@
-import ./views/bench_view { Bench, Shaping }
+import ./views/basket_view { Basket }
+import ./views/bench_view { Bench }
+import ./views/settings_view { Settings }
 
 view Page() {
   <div class="page light">
@@ -9,8 +11,8 @@ view Page() {
       </hgroup>
     </header>
     <main>
-      <div class="scene"><Bench/></div>
-      <aside><Shaping/></aside>
+      <div class="scene"><Bench/><Basket/></div>
+      <aside><Settings/></aside>
     </main>
   </div>
 }

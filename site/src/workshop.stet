@@ -1,12 +1,70 @@
-// The board that's being built.
-import ./bath { Bath }
+// The board that's being built, and every way of changing it.
+import extra/undo
+import ./basket { Item }
+import ./bench { usual_spot }
 import ./craft { Craft }
-import ./design { Bend, Design, Spread }
+import ./design { Bend, Design, Spot, Spread, Spring, Tilt }
+
+// A setting that moves through many values in one gesture, which is one step to undo.
+type Dial = nose | legs | tilt(Item)
 
 pub var design = Design.starter()
 
+var history = undo.History<Design>.new()
+var dial_in_hand: Dial? = none
+var chosen: Item? = none
+
 pub live craft = Craft(@design)
+pub live can_undo = @history.can_undo()
+pub live can_redo = @history.can_redo()
 
-pub fn bend_nose(degrees: Bend) { @design.nose = degrees }
+// The item whose settings are showing. It's always one that is on the board.
+pub live selected = if @chosen is some(item) and @design.has(item) { some(item) } else { none }
 
-pub fn spread_legs(degrees: Spread) { @design.legs = degrees }
+fn change(dial: Dial? = none, make_change: fn(edit Design)) {
+  var changed = @design
+  make_change(edit changed)
+  if changed == @design { return }
+  if dial is none or dial != @dial_in_hand { @history.record(@design) }
+  @dial_in_hand = dial
+  @design = changed
+}
+
+pub fn release_dial() { @dial_in_hand = none }
+
+pub fn bend_nose(degrees: Bend) { change(dial: :nose, (edit it) => it.nose = degrees) }
+
+pub fn spread_legs(degrees: Spread) { change(dial: :legs, (edit it) => it.legs = degrees) }
+
+pub fn tilt(item: Item, degrees: Tilt) {
+  change(dial: :tilt(item), (edit it) => it.tilt(item, degrees))
+}
+
+pub fn set_spring(spring: Spring) { change((edit it) => it.spring = spring) }
+
+pub fn select(item: Item?) { @chosen = item }
+
+pub fn attach(item: Item, spot: Spot) {
+  change((edit it) => it.attach(item, spot))
+  select(item)
+}
+
+pub fn detach(item: Item) { change((edit it) => it.detach(item)) }
+
+// Straps an item on somewhere sensible, unless it's on already, and shows its settings.
+pub fn pick(item: Item) {
+  if not @design.has(item) and usual_spot(@design, item) is some(spot) { attach(item, spot) }
+  select(item)
+}
+
+pub fn replace_design(other: Design) { change((edit it) => it = other) }
+
+pub fn undo_change() {
+  release_dial()
+  @history.undo(edit @design)
+}
+
+pub fn redo_change() {
+  release_dial()
+  @history.redo(edit @design)
+}

@@ -1,5 +1,7 @@
 // The basket's things. Each is drawn in centimeters about its center, with y down as in SVG.
 import browser
+import ../camera { Camera }
+import ../vector { Vector }
 import ./brush { Brush, ink, white }
 import ../basket { Item }
 
@@ -91,4 +93,18 @@ pub fn draw_item(brush: Brush, item: Item) {
   }
 
   pen.restore()
+}
+
+// Fills a small canvas with one item.
+pub fn draw_icon(canvas: HTMLCanvasElement, item: Item) {
+  brush = Brush.for_canvas(canvas) else return
+  span = Vector { x: max(item.length + 0.03, 0.24), y: max(item.height + 0.03, 0.16) }
+  camera = if item == :saucepan {
+    // Its handle sticks up.
+    Camera.fitting(Vector { y: 0.03 }, Vector { x: 0.24, y: 0.24 }, brush.size)
+  } else {
+    Camera.fitting(Vector {}, span, brush.size)
+  }
+
+  brush.through(camera, () => draw_item(brush, item))
 }
