@@ -47,6 +47,11 @@ canvas { display: block }
 
 /* The workshop */
 
+#bench { touch-action: none }
+#bench.can-grip { cursor: grab }
+.carried { position: fixed; z-index: 1; translate: -50% -50%; pointer-events: none; filter: drop-shadow(0 4px 3px #0004) }
+.carried .item-icon { width: 110px; height: 80px }
+
 .tools { position: absolute; bottom: 10px; left: 10px; display: flex; gap: 6px }
 .tools button { background: #fffdf8 }
 

@@ -1,9 +1,10 @@
+import ./dragging
 import ./views/basket_view { Basket }
 import ./views/bench_view { Bench }
 import ./views/settings_view { Settings }
 
 view Page() {
-  <div class="page light">
+  <div class="page light" on.keydown.escape={dragging.cancel()}>
     <header>
       <hgroup>
         <h1>"The Ironing Board Surfs"</h1>

@@ -1,4 +1,6 @@
-import test_tabs { BrowserTab, css, open_tab }
+import test_tabs { BrowserTab, css, open_tab, wait }
+import ./bench { bench_camera }
+import ./vector { Vector }
 
 with test_tabs
 
@@ -66,4 +68,101 @@ test "Undo and Redo step through the changes" {
   expect tab.value("Nose bend") == "0" and tab.is_disabled("Undo")
   tab.click("Redo")
   expect tab.value("Nose bend") == "25"
+}
+
+// Moves the pointer to a point on the bench, in meters from the middle of the board.
+fn point_on_bench(tab: BrowserTab, x: F64, y: F64) {
+  pixel = bench_pixel(tab, x, y)
+  tab.point_at(css("#bench"), pixel.x, pixel.y)
+}
+
+fn bench_pixel(tab: BrowserTab, x: F64, y: F64) -> Vector {
+  box = tab.bounding_box(css("#bench"))
+  bench_camera(Vector { x: box.width, y: box.height }).to_pixels(Vector { x, y })
+}
+
+fn color_on_bench(tab: BrowserTab, x: F64, y: F64) -> (Int, Int, Int) {
+  wait(50ms)
+  pixel = bench_pixel(tab, x, y)
+  color = tab.color_at(css("#bench"), pixel.x, pixel.y)
+  (color.r, color.g, color.b)
+}
+
+const brick_red = (0xb9, 0x57, 0x3e)
+
+test "an item that's dragged from the basket is drawn where it's dropped" {
+  tab = open_tab("/")
+  tab.hover("Doorstop brick")
+  tab.pointer_down()
+  point_on_bench(tab, 0.7, -0.6)
+  expect tab.count(css(".carried")) == 1
+  point_on_bench(tab, 0.16, 0.12)
+  expect tab.count(css(".carried")) == 0
+  tab.pointer_up()
+  expect tab.value("Place") == "On top, 15 cm forward"
+  expect color_on_bench(tab, 0.18, 0.05) == brick_red
+
+  // Pressing a free strap moves it there.
+  point_on_bench(tab, 0.0, -0.085)
+  tab.pointer_down()
+  tab.pointer_up()
+  expect tab.value("Place") == "Beneath, in the middle"
+  expect color_on_bench(tab, 0.03, -0.05) == brick_red
+    and color_on_bench(tab, 0.18, 0.05) != brick_red
+}
+
+test "a drag that misses the board attaches nothing, and one off the board puts the item back" {
+  tab = open_tab("/")
+  tab.drag("Rubber duck", css("h1"))
+  expect aboard(tab) == starter_items and tab.is_disabled("Undo")
+  point_on_bench(tab, -0.35, -0.1)
+  tab.pointer_down()
+  point_on_bench(tab, 0.7, -0.6)
+  tab.pointer_up()
+  expect aboard(tab) == ["Lemonade bottle", "Sliding iron"]
+  tab.press_in("Rubber duck", "enter")
+  expect aboard(tab).has("Rubber duck")
+}
+
+test "bending the nose by its handle is one step to undo" {
+  tab = open_tab("/")
+  point_on_bench(tab, 0.84, 0.0)
+  tab.pointer_down()
+  point_on_bench(tab, 0.85, 0.1)
+  point_on_bench(tab, 0.85, 0.2)
+  tab.pointer_up()
+  expect tab.value("Nose bend") == "22"
+  tab.click("Undo")
+  expect tab.value("Nose bend") == "0" and tab.is_disabled("Undo")
+}
+
+test "a drag that's interrupted changes nothing" {
+  tab = open_tab("/")
+  tab.hover("Rubber duck")
+  tab.pointer_down()
+  point_on_bench(tab, 0.16, 0.12)
+  expect aboard(tab).has("Rubber duck")
+  tab.press("escape")
+  tab.pointer_up()
+  expect aboard(tab) == starter_items
+
+  (jug, away) = (bench_pixel(tab, -0.35, -0.1), bench_pixel(tab, 0.7, -0.6))
+  tab.finger_down(css("#bench"), jug.x, jug.y)
+  tab.finger_move(css("#bench"), away.x, away.y)
+  expect not aboard(tab).has("Detergent jug")
+  tab.cancel_touch()
+  expect aboard(tab) == starter_items and tab.is_disabled("Undo")
+}
+
+test "a second finger doesn't disturb a drag" {
+  tab = open_tab("/")
+  (jug, nose, foot) =
+    (bench_pixel(tab, -0.35, -0.1), bench_pixel(tab, 0.84, 0.0), bench_pixel(tab, 0.32, -0.45))
+  tab.finger_down(css("#bench"), jug.x, jug.y)
+  tab.finger_down(css("#bench"), nose.x, nose.y, finger: 2)
+  tab.finger_move(css("#bench"), nose.x, nose.y - 80.0, finger: 2)
+  tab.finger_up(finger: 2)
+  tab.finger_move(css("#bench"), foot.x, foot.y)
+  tab.finger_up()
+  expect tab.value("Place") == "On the front foot" and tab.value("Nose bend") == "0"
 }

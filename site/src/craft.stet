@@ -26,7 +26,7 @@ const tray_friction = 0.003
 const tray_width = 0.42
 const scoop_mouth_area = 0.05
 
-const leg_length = 0.9
+pub const leg_length = 0.9
 const leg_crossing_x = -0.1
 const leg_kilograms = 0.8
 

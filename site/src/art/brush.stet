@@ -5,6 +5,7 @@ import ../camera { Camera }
 import ../vector { Vector }
 
 pub const ink = "#1d3349"
+pub const sunny = "#ffd93b"
 pub const white = "#ffffff"
 
 // `size` is in CSS pixels.

@@ -2,24 +2,32 @@
 import browser
 import ../art/items { draw_icon }
 import ../basket { Item }
+import ../dragging
 import ../workshop
 
 pub view Basket() {
   <section class="basket" aria-label="The basket">
     for item in Item.all {
-      is_aboard = workshop.design.has(item)
+      is_aboard = dragging.preview.has(item)
       <button
         class="plain"
         class.aboard={is_aboard}
         aria-label={if is_aboard { "{item.label}, on the board" } else { "{item.label}" }}
         aria-pressed={workshop.selected == item}
-        on.click={workshop.pick(item)}
+        on.click={if not dragging.caused(event) { workshop.pick(item) }}
+        on.pointerdown={dragging.begin(:item(item), event)}
+        on.pointermove={dragging.move(event)}
+        on.pointerup={dragging.release(event)}
+        on.pointercancel={dragging.cancel()}
       >
         <ItemIcon item={item}/>
         <span>{item.label}</span>
       </button>
     }
   </section>
+  if dragging.loose is some((item, at)) {
+    <div class="carried" style.left="{at.x}px" style.top="{at.y}px"><ItemIcon item={item}/></div>
+  }
 }
 
 pub view ItemIcon(item: Item) {

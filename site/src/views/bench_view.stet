@@ -4,9 +4,12 @@ import icons { Icon }
 import ../art/bench_scene { draw_bench }
 import ../art/brush { Brush, animate }
 import ../design { Design }
+import ../dragging
 import ../workshop
 
-fn paint(brush: Brush, seconds: F64) { draw_bench(brush, :cove, workshop.design, seconds) }
+fn paint(brush: Brush, seconds: F64) {
+  draw_bench(brush, :cove, dragging.preview, dragging.highlighted, seconds)
+}
 
 pub view Bench() {
   <div class="framed">
@@ -15,6 +18,11 @@ pub view Bench() {
       class="stage"
       role="img"
       aria-label="The ironing board, hanging from a washing line"
+      class.can-grip={dragging.is_over_grip}
+      on.pointerdown={dragging.press_bench(event)}
+      on.pointermove={dragging.move(event)}
+      on.pointerup={dragging.release(event)}
+      on.pointercancel={dragging.cancel()}
       on.mount={await animate(element, paint)}
     ></canvas>
     <div class="tools">

@@ -4,6 +4,7 @@ import ../bench { spot_name }
 import ../design {
   Bend, Fitting, Spread, Spring, Tilt, all_spots, least_bend, most_bend, most_spread, most_tilt,
 }
+import ../dragging
 import ../workshop
 
 pub view Settings() {
@@ -12,14 +13,14 @@ pub view Settings() {
       label="Nose bend"
       least={least_bend}
       most={most_bend}
-      degrees={workshop.design.nose}
+      degrees={dragging.preview.nose}
       on.slide={workshop.bend_nose(Bend(value))}
     />
     <Slider
       label="Legs open"
       least={0}
       most={most_spread}
-      degrees={workshop.design.legs}
+      degrees={dragging.preview.legs}
       on.slide={workshop.spread_legs(Spread(value))}
     />
   </section>
