@@ -89,6 +89,9 @@ canvas { display: block }
 .basket button[aria-pressed="true"] { background: var(--sunny) }
 .item-icon { width: 54px; height: 42px }
 
+#bath { width: 100%; aspect-ratio: 5 / 2; max-height: 160px; border-radius: 8px }
+.bath .bad { color: #c2321f; font-weight: 700 }
+
 .item-settings { min-height: 178px; align-content: start; outline: none }
 .placing { display: grid; grid-template-columns: minmax(0, 1fr) auto; gap: 8px }
 

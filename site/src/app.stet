@@ -1,5 +1,6 @@
 import ./dragging
 import ./views/basket_view { Basket }
+import ./views/bath_view { BathTest }
 import ./views/bench_view { Bench }
 import ./views/settings_view { Settings }
 
@@ -13,7 +14,7 @@ view Page() {
     </header>
     <main>
       <div class="scene"><Bench/><Basket/></div>
-      <aside><Settings/></aside>
+      <aside><Settings/><BathTest/></aside>
     </main>
   </div>
 }

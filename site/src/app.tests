@@ -166,3 +166,19 @@ test "a second finger doesn't disturb a drag" {
   tab.finger_up()
   expect tab.value("Place") == "On the front foot" and tab.value("Nose bend") == "0"
 }
+
+test "the bath test weighs the board, and says whether it floats" {
+  tab = open_tab("/")
+
+  // The board is 5.045 kg and 5.521 liters. Its three things add 1.85 kg and 7.6 liters.
+  expect tab.texts(css(".bath p")) == ["Weighs 6.9 kg, and can float 13.1 kg"]
+  tab.click("Strip it")
+  expect tab.texts(css(".bath [role=status]")) == ["Floats level"]
+  tab.click("Doorstop brick")
+  expect tab.texts(css(".bath p")) == ["Weighs 7.5 kg, and can float 6.7 kg"]
+  expect tab.texts(css(".bath [role=status]")) == ["Sinks"]
+  tab.type("Place", "Beneath, at the nose")
+  tab.click("Detergent jug")
+  tab.type("Place", "Beneath, at the tail")
+  expect tab.texts(css(".bath [role=status]")) == ["Topples over"]
+}

@@ -33,3 +33,11 @@ pub fn Bath.new(craft: Craft) -> Bath {
   pose = motion.pose(craft)
   Bath { pose: Pose { ..pose, middle: Vector { y: pose.middle.y } }, flotation }
 }
+
+pub fn Bath.summary(self) -> Text {
+  match @flotation {
+    :floats => "Floats {@pose.trim()}"
+    :capsizes => "Topples over"
+    :sinks => "Sinks"
+  }
+}

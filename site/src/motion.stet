@@ -31,6 +31,15 @@ pub data Pose { middle: Vector = Vector {}, pitch: F64 = 0.0, slide: F64 = 0.0 }
 
 pub fn Pose.place(self, point: Vector) -> Vector { @middle + point.turned(Vector.at_angle(@pitch)) }
 
+// The pitch, from -180 to 180 however many times the board has turned over.
+pub fn Pose.degrees(self) -> F64 { (@pitch.to_degrees() + 180.0).floor_mod(360.0) - 180.0 }
+
+pub fn Pose.trim(self) -> Text {
+  degrees = @degrees().round().to_int_clamped(-180, 180)
+  if degrees == 0 { return "level" }
+  if degrees > 0 { "{degrees}° nose up" } else { "{-degrees}° nose down" }
+}
+
 // Everything outside the craft that pushes on it. `water` is the water's share of that.
 data Load { water: Forces = Forces {}, force: Vector = Vector {}, torque: F64 = 0.0 }
 Load is vector

@@ -48,3 +48,8 @@ test "a craft that sinks comes to rest on the sand" {
   motion = run(craft, Motion(craft), 12_000)
   expect motion.position.y.is_near(-2.4, 0.1) and motion.velocity.length() < 0.01
 }
+
+fn trim_at(degrees: F64) -> Text { Pose { pitch: degrees.to_radians() }.trim() }
+
+expect [0.4, 12.0, -3.0, 350.0].map(trim_at)
+  == ["level", "12° nose up", "3° nose down", "10° nose down"]

@@ -14,7 +14,6 @@ var history = undo.History<Design>.new()
 var dial_in_hand: Dial? = none
 var chosen: Item? = none
 
-pub live craft = Craft(@design)
 pub live can_undo = @history.can_undo()
 pub live can_redo = @history.can_redo()
 

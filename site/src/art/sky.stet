@@ -25,7 +25,7 @@ pub fn draw_sky(brush: Brush, palette: Palette, horizon: F64, drift: F64) {
   brush.pen.fill_rect(0, 0, brush.size.x, horizon + 1.0)
 
   size = min(horizon, 130.0)
-  sun = point(brush.size.x * 0.86, horizon * 0.42)
+  sun = point(brush.size.x * 0.7, horizon * 0.3)
   brush.disc(sun, size * 0.34, "#ffffff33")
   brush.disc(sun, size * 0.22, palette.sun)
 
