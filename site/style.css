@@ -98,6 +98,22 @@ canvas { display: block }
 .slider { display: grid; grid-template-columns: 5.6em minmax(0, 1fr) 2.6em; gap: 8px; align-items: center }
 .slider output { font-variant-numeric: tabular-nums; text-align: right }
 
+/* The replay */
+
+.launch { min-height: 46px; border: 2px solid var(--ink); border-radius: 14px; font-size: 1.1rem; font-weight: 700 }
+
+#sea { height: clamp(280px, 100dvh - 380px, 620px) }
+.overlay { position: absolute; inset: auto 10px 10px; display: flex; gap: 6px; justify-content: space-between; pointer-events: none }
+.overlay p { margin: 0; padding: 3px 11px; border-radius: 20px; color: #fff; background: #12283cb0; font-size: 0.9rem; font-weight: 700; font-variant-numeric: tabular-nums }
+.overlay .riding, .overlay .enough { color: var(--ink); background: var(--sunny) }
+
+.transport { display: grid; grid-template-columns: 190px minmax(0, 1fr); align-items: center }
+.transport .buttons { display: flex; gap: 6px; align-items: center }
+.transport [aria-pressed="true"] { background: var(--sunny) }
+.clock { font-variant-numeric: tabular-nums }
+
+.card .distance { font-size: 2.8rem; font-weight: 800; font-variant-numeric: tabular-nums; line-height: 1 }
+
 @media (max-width: 1180px) {
   .basket { grid-template-columns: repeat(6, minmax(0, 1fr)) }
 }

@@ -1,8 +1,18 @@
+import icons { Icon }
 import ./dragging
+import ./replay
 import ./views/basket_view { Basket }
 import ./views/bath_view { BathTest }
 import ./views/bench_view { Bench }
+import ./views/replay_view { SeaStage, Transport }
+import ./views/result_view { Result }
 import ./views/settings_view { Settings }
+import ./workshop
+
+fn launch_or_return() {
+  dragging.cancel()
+  if replay.outing is none { replay.launch(:cove, workshop.design) } else { replay.leave() }
+}
 
 view Page() {
   <div class="page light" on.keydown.escape={dragging.cancel()}>
@@ -13,8 +23,37 @@ view Page() {
       </hgroup>
     </header>
     <main>
-      <div class="scene"><Bench/><Basket/></div>
-      <aside><Settings/><BathTest/></aside>
+      <div class="scene">
+        if replay.outing is some(outing) {
+          <SeaStage outing={outing}/>
+          <Transport outing={outing}/>
+        } else {
+          <Bench/>
+          <Basket/>
+        }
+      </div>
+      <aside>
+        <LaunchButton/>
+        if replay.outing is some(outing) {
+          <Result outing={outing}/>
+        } else {
+          <Settings/>
+          <BathTest/>
+        }
+      </aside>
     </main>
   </div>
+}
+
+// One button goes both ways, so that it keeps the focus from one try to the next.
+view LaunchButton() {
+  <button class="primary launch" on.click={launch_or_return()}>
+    if replay.outing is none {
+      <Icon name={icons.waves}/>
+      "Put it in the sea"
+    } else {
+      <Icon name={icons.wrench}/>
+      "Back to the basket"
+    }
+  </button>
 }

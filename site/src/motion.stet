@@ -28,6 +28,7 @@ pub data Motion {
 
 // Where the middle of the board is, which is all that it takes to draw it.
 pub data Pose { middle: Vector = Vector {}, pitch: F64 = 0.0, slide: F64 = 0.0 }
+pub Pose is vector
 
 pub fn Pose.place(self, point: Vector) -> Vector { @middle + point.turned(Vector.at_angle(@pitch)) }
 

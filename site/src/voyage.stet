@@ -62,7 +62,7 @@ fn Frame.is_stranded(self, sea: Sea) -> Bool {
 
 pub fn Frame.degrees_above_slope(self) -> F64 { (@pose.pitch - @slope).to_degrees() }
 
-fn Frame.is_sunk(self) -> Bool { @pose.middle.y < -0.7 }
+pub fn Frame.is_sunk(self) -> Bool { @pose.middle.y < -0.7 }
 
 pub fn Frame.is_ashore(self, shore: F64) -> Bool { @pose.middle.x > shore - 4.0 }
 

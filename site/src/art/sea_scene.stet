@@ -1,0 +1,76 @@
+// The replay's picture, which depends only on the outing and the playhead.
+import ./board { draw_board }
+import ./brush { Brush, point, scatter }
+import ./sky { draw_sky, palette_of }
+import ./water { draw_depths, draw_face, draw_sand, draw_surface, draw_water }
+import ../camera { Camera }
+import ../outing { Outing, frame_number }
+import ../ride { sightings_a_second, standing }
+import ../vector { Vector }
+
+// These are shares of the picture's height, from the top.
+const horizon = 0.22
+const calm_level = 0.76
+
+// The camera follows where the board is on average, so that it doesn't jolt when the board does.
+pub fn sea_camera(outing: Outing, playhead: F64, size: Vector) -> Camera {
+  tallest = outing.surf.heights.max() else 0.0
+  scale = min(size.x / 4.4, size.y / max(3.0, (tallest + 0.2) / 0.4))
+  x = [-18.0, -9.0, 0.0, 9.0, 18.0].sum(offset => outing.pose(max(0.0, playhead + offset)).middle.x)
+    / 5.0
+  Camera { center: point(x, (calm_level - 0.5) * size.y / scale), scale, size }
+}
+
+pub fn draw_outing(brush: Brush, outing: Outing, playhead: F64) {
+  camera = sea_camera(outing, playhead, brush.size)
+  palette = palette_of(outing.beach)
+  sea = outing.sea(playhead)
+  number = frame_number(playhead)
+  pose = outing.pose(playhead)
+
+  draw_sky(brush, palette, brush.size.y * horizon, camera.center.x * 6.0 + sea.time * 4.0)
+  brush.box(0.0, brush.size.y * horizon, brush.size.x, brush.size.y, palette.far_sea)
+  brush.through(camera, () => {
+    draw_water(brush, camera, sea, palette, 1.0)
+    draw_depths(brush, camera, sea)
+    if outing.voyage.ride is some(ride) and outing.is_riding(number) {
+      draw_face(brush, sea, sea.waves[ride.wave])
+    }
+
+    is_wincing = standing(outing.frame(number).sighting) is :nose_buried | :capsized
+    brush.placed(
+      pose.middle,
+      pose.pitch,
+      () => draw_board(brush, outing.design, pose.slide, is_wincing),
+    )
+    draw_water(brush, camera, sea, palette, 0.42)
+    draw_surface(brush, camera, sea)
+    draw_spray(brush, outing, playhead)
+    draw_sand(brush, camera, sea)
+  })
+}
+
+// Each recent frame has thrown up a few drops, higher when the board was fast through the water.
+fn draw_spray(brush: Brush, outing: Outing, playhead: F64) {
+  now = frame_number(playhead)
+  for number in max(0, now - 30)..=now {
+    frame = outing.frame(number)
+    vigor = min(frame.water_speed - 0.7, 2.2)
+    if vigor <= 0.0 or frame.forces.buoyancy.y <= 0.0 { continue }
+
+    sea = outing.sea(F64(number))
+    age = (playhead - F64(number)) / F64(sightings_a_second)
+    for drop in 0..4 {
+      source = frame.pose.place(point(1.3 * scatter(number, drop) - 0.75, 0.0))
+      surface = sea.surface(source.x)
+      if (source.y - surface.height).abs() > 0.14 { continue }
+      velocity = surface.current + point(0.3, 0.5 + 0.6 * scatter(number, drop + 9)) * vigor
+      place = point(source.x, surface.height) + velocity * age - point(0.0, 4.9 * age * age)
+      brush.disc(
+        place,
+        (0.008 + 0.018 * scatter(number, drop + 5)) * (1.0 - 1.8 * age),
+        "#ffffffe0",
+      )
+    }
+  }
+}

@@ -1,0 +1,25 @@
+test "the distance grows only during the ride, and ends at the ride's length" {
+  outing = Outing(:cove, Design.starter())
+  ride = outing.voyage.ride else panic("there was no ride")
+  expect outing.centimeters_by(0) == 0 and outing.centimeters_by(ride.first) == 0
+  expect 0 < outing.centimeters_by(ride.first + 30) < ride.centimeters
+  expect outing.centimeters_by(outing.last_frame()) == ride.centimeters
+  expect outing.pace(ride.first - 1) < 80 and outing.pace(ride.first) >= 80
+}
+
+test "the commentary follows the starter from its launch to its dive" {
+  outing = Outing(:cove, Design.starter())
+  var said = List<Text>()
+  for number in 0..=outing.last_frame() {
+    if said.last() != outing.commentary(number) { said.push(outing.commentary(number)) }
+  }
+
+  expect said[..4].join("; ")
+    == "Waiting for a wave; On the face, but too slow; Riding wave 1!; Nose buried!"
+}
+
+test "a pose between two frames is between their poses" {
+  outing = Outing(:cove, Design.starter())
+  (from, to) = (outing.frame(200).pose.middle.x, outing.frame(201).pose.middle.x)
+  expect outing.pose(200.25).middle.x.is_near(0.75 * from + 0.25 * to, 1e-9)
+}

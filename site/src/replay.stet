@@ -1,0 +1,60 @@
+// The outing that's being watched, if there is one, and how far it has played.
+import ./beaches { Beach }
+import ./design { Design }
+import ./outing { Outing, frame_number }
+import ./ride { sightings_a_second }
+
+const slow_motion_rate = 0.25
+
+pub var outing: Outing? = none
+pub var playhead = 0.0
+pub var is_playing = false
+pub var is_slow = false
+
+pub live frame = frame_number(@playhead)
+
+live last_frame = @outing?.last_frame() else 0
+
+pub fn launch(beach: Beach, design: Design) {
+  @outing = Outing(beach, design)
+  @playhead = 0.0
+  @is_playing = true
+}
+
+pub fn leave() {
+  @outing = none
+  @is_playing = false
+}
+
+// Playing from the end starts again.
+pub fn play_or_pause() {
+  if @frame == @last_frame { @playhead = 0.0 }
+  @is_playing = not @is_playing
+}
+
+pub fn toggle_slow() { @is_slow = not @is_slow }
+
+pub fn seek(number: Int) {
+  @is_playing = false
+  move_to(F64(number))
+}
+
+fn move_to(place: F64) {
+  @playhead = place.clamp(0.0, F64(@last_frame))
+  if @frame == @last_frame { @is_playing = false }
+}
+
+task play {
+  run while @is_playing
+
+  var last_time = await Window.next_frame()
+  loop {
+    now = await Window.next_frame()
+
+    // A hidden tab gets no frames, so a long gap counts as a short one.
+    seconds = min(now - last_time, 250.0) / 1000.0
+    last_time = now
+    rate = if @is_slow { slow_motion_rate } else { 1.0 }
+    move_to(@playhead + seconds * rate * F64(sightings_a_second))
+  }
+}
