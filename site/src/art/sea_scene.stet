@@ -1,21 +1,23 @@
 // The replay's picture, which depends only on the outing and the playhead.
 import ./board { draw_board }
 import ./brush { Brush, point, scatter }
+import ./shore { draw_measure, draw_shore, sand_top }
 import ./sky { draw_sky, palette_of }
-import ./water { draw_depths, draw_face, draw_sand, draw_surface, draw_water }
+import ./water {
+  draw_depths, draw_face, draw_foam, draw_sand, draw_surface, draw_water, places_in_view,
+}
 import ../camera { Camera }
 import ../outing { Outing, frame_number }
 import ../ride { sightings_a_second, standing }
 import ../vector { Vector }
 
-// These are shares of the picture's height, from the top.
-const horizon = 0.22
-const calm_level = 0.76
+// Calm water is this share of the way down the picture.
+const calm_level = 0.8
 
 // The camera follows where the board is on average, so that it doesn't jolt when the board does.
 pub fn sea_camera(outing: Outing, playhead: F64, size: Vector) -> Camera {
   tallest = outing.surf.heights.max() else 0.0
-  scale = min(size.x / 4.4, size.y / max(3.0, (tallest + 0.2) / 0.4))
+  scale = min(size.x / 4.0, size.y / max(2.6, (tallest + 0.15) / 0.44))
   x = [-18.0, -9.0, 0.0, 9.0, 18.0].sum(offset => outing.pose(max(0.0, playhead + offset)).middle.x)
     / 5.0
   Camera { center: point(x, (calm_level - 0.5) * size.y / scale), scale, size }
@@ -28,26 +30,41 @@ pub fn draw_outing(brush: Brush, outing: Outing, playhead: F64) {
   number = frame_number(playhead)
   pose = outing.pose(playhead)
 
-  draw_sky(brush, palette, brush.size.y * horizon, camera.center.x * 6.0 + sea.time * 4.0)
-  brush.box(0.0, brush.size.y * horizon, brush.size.x, brush.size.y, palette.far_sea)
+  draw_sky(brush, palette, brush.size.y * sand_top, camera.center.x * 6.0 + sea.time * 4.0)
+  brush.box(0.0, brush.size.y * sand_top, brush.size.x, brush.size.y, palette.far_sea)
+  draw_glints(brush, camera, sea.time)
+  draw_shore(brush, camera, sea.time)
+  draw_measure(brush, camera, outing, number)
   brush.through(camera, () => {
     draw_water(brush, camera, sea, palette, 1.0)
     draw_depths(brush, camera, sea)
+    draw_surface(brush, camera, sea)
     if outing.voyage.ride is some(ride) and outing.is_riding(number) {
       draw_face(brush, sea, sea.waves[ride.wave])
     }
 
+    draw_spray(brush, outing, playhead)
     is_wincing = standing(outing.frame(number).sighting) is :nose_buried | :capsized
     brush.placed(
       pose.middle,
       pose.pitch,
       () => draw_board(brush, outing.design, pose.slide, is_wincing),
     )
-    draw_water(brush, camera, sea, palette, 0.42)
-    draw_surface(brush, camera, sea)
-    draw_spray(brush, outing, playhead)
+    draw_water(brush, camera, sea, palette, 0.33)
+    draw_foam(brush, camera, sea)
     draw_sand(brush, camera, sea)
   })
+}
+
+// Light catches the calm water between the board and the beach.
+fn draw_glints(brush: Brush, camera: Camera, seconds: F64) {
+  for place in places_in_view(camera.left(), camera.right(), 0.25) {
+    nearness = scatter(place, 5)
+    x = camera.to_pixels(point(F64(place) * 0.25, 0.0)).x
+    y = brush.size.y * (0.37 + 0.41 * nearness)
+    half = (5.0 + 14.0 * nearness) * (1.0 + 0.3 * (seconds * 1.5 + F64(place)).sin())
+    brush.line([point(x - half, y), point(x + half, y)], "#ffffff66", 1.5 + 1.5 * nearness)
+  }
 }
 
 // Each recent frame has thrown up a few drops, higher when the board was fast through the water.

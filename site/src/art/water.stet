@@ -51,13 +51,16 @@ pub fn places_in_view(left: F64, right: F64, gap: F64) -> List<Int> {
 
 pub fn draw_surface(brush: Brush, camera: Camera, sea: Sea) {
   brush.line(surface_between(sea, camera.left(), camera.right()), "#ffffffd0", 0.022)
+}
+
+pub fn draw_foam(brush: Brush, camera: Camera, sea: Sea) {
   for wave in sea.waves {
-    if camera.left() - 3.0 < wave.crest < camera.right() + 3.0 { draw_foam(brush, sea, wave) }
+    if camera.left() - 3.0 < wave.crest < camera.right() + 3.0 { draw_suds(brush, sea, wave) }
   }
 }
 
 // Suds boil up at the crest, and trail away down the back of the wave.
-fn draw_foam(brush: Brush, sea: Sea, wave: Wave) {
+fn draw_suds(brush: Brush, sea: Sea, wave: Wave) {
   froth = min(1.0, wave.crest_current / 3.0)
   for bubble in 0..70 {
     age = (sea.time * 0.45 + scatter(bubble, 1)).floor_mod(1.0)
