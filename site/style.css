@@ -107,10 +107,22 @@ canvas { display: block }
 .overlay p { margin: 0; padding: 3px 11px; border-radius: 20px; color: #fff; background: #12283cb0; font-size: 0.9rem; font-weight: 700; font-variant-numeric: tabular-nums }
 .overlay .riding, .overlay .enough { color: var(--ink); background: var(--sunny) }
 
-.transport { display: grid; grid-template-columns: 190px minmax(0, 1fr); align-items: center }
+.transport, .gauge { display: grid; grid-template-columns: 262px minmax(0, 1fr); align-items: center }
 .transport .buttons { display: flex; gap: 6px; align-items: center }
 .transport [aria-pressed="true"] { background: var(--sunny) }
 .clock { font-variant-numeric: tabular-nums }
+
+.charts { display: grid; gap: 6px; margin-top: -6px }
+.gauge canvas { width: 100%; height: 66px; border-radius: 8px; background: #fffdf8; box-shadow: 0 0 0 1.5px var(--edge); cursor: col-resize; touch-action: pan-y }
+.readings { display: grid; grid-template-columns: 78px minmax(0, 1fr); align-items: center; padding-right: 12px }
+.readings h2 { font-size: 0.95rem }
+.readings ul { margin: 0; padding: 0; list-style: none; font-size: 0.82rem }
+.readings li { display: flex; gap: 5px; align-items: center; margin: 0; white-space: nowrap }
+.readings i { flex: none; width: 9px; height: 9px; border-radius: 50% }
+.readings b { margin-left: auto; font-variant-numeric: tabular-nums; font-weight: 600 }
+.key { margin: 0; font-size: 0.78rem; text-align: right }
+.key span { padding: 0 6px; border-radius: 4px; background: #fff1b3 }
+.key span + span { background: #ffd9d2 }
 
 .card .distance { font-size: 2.8rem; font-weight: 800; font-variant-numeric: tabular-nums; line-height: 1 }
 

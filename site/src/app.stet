@@ -4,6 +4,7 @@ import ./replay
 import ./views/basket_view { Basket }
 import ./views/bath_view { BathTest }
 import ./views/bench_view { Bench }
+import ./views/charts_view { Charts }
 import ./views/replay_view { SeaStage, Transport }
 import ./views/result_view { Result }
 import ./views/settings_view { Settings }
@@ -27,6 +28,7 @@ view Page() {
         if replay.outing is some(outing) {
           <SeaStage outing={outing}/>
           <Transport outing={outing}/>
+          <Charts outing={outing}/>
         } else {
           <Bench/>
           <Basket/>

@@ -70,6 +70,12 @@ pub fn Motion.step(edit self, craft: Craft, sea: Sea) -> Forces {
   load.water
 }
 
+// What the water is doing to the craft at this instant.
+pub fn Motion.water_forces(self, craft: Craft, sea: Sea) -> Forces {
+  var trial = copy self
+  trial.step(craft, sea)
+}
+
 // `offset` is from the hull's center in the board's frame, and `creep` is the part's speed along
 // the board.
 fn Motion.load_on(self, part: Part, offset: Vector, creep: F64, heading: Vector, sea: Sea) -> Load {

@@ -10,6 +10,10 @@ pub var outing: Outing? = none
 pub var playhead = 0.0
 pub var is_playing = false
 pub var is_slow = false
+pub var shows_forces = true
+
+// The furthest frame that has been reached.
+pub var seen = 0
 
 pub live frame = frame_number(@playhead)
 
@@ -18,6 +22,7 @@ live last_frame = @outing?.last_frame() else 0
 pub fn launch(beach: Beach, design: Design) {
   @outing = Outing(beach, design)
   @playhead = 0.0
+  @seen = 0
   @is_playing = true
 }
 
@@ -34,6 +39,8 @@ pub fn play_or_pause() {
 
 pub fn toggle_slow() { @is_slow = not @is_slow }
 
+pub fn toggle_forces() { @shows_forces = not @shows_forces }
+
 pub fn seek(number: Int) {
   @is_playing = false
   move_to(F64(number))
@@ -41,6 +48,7 @@ pub fn seek(number: Int) {
 
 fn move_to(place: F64) {
   @playhead = place.clamp(0.0, F64(@last_frame))
+  @seen = max(@seen, @frame)
   if @frame == @last_frame { @is_playing = false }
 }
 

@@ -1,4 +1,6 @@
 import test_tabs { BrowserTab, css, open_tab, wait }
+import ./art/chart { chart_point }
+import ./gauges { Gauge }
 import ./art/sea_scene { sea_camera }
 import ./design { Design }
 import ./outing { Outing }
@@ -71,4 +73,79 @@ test "the tape on the beach runs from the catch to the end of the ride, and no f
   expect not has_tape_at(tab, ride.first - 1, 0.3)
   expect has_tape_at(tab, ride.first + 30, 0.3) and not has_tape_at(tab, ride.first + 30, -0.1)
   expect has_tape_at(tab, ride.last + 30, 5.6) and not has_tape_at(tab, ride.last + 30, 6.1)
+}
+
+fn newtons(tab: BrowserTab, row: Int) -> F64 {
+  tab.texts(css(".readings b"))[row].cut(' ').0.to_float() else panic("that isn't a force")
+}
+
+test "before the first wave, buoyancy holds up all 6.9 kg and nothing else acts" {
+  tab = launched()
+
+  // The board is still bobbing from its launch, so the readings are averaged.
+  var total = 0.0
+  for frame in 20..100 by 5 {
+    tab.type("Time", "{frame}")
+    expect newtons(tab, 0).abs() <= 1.0 and newtons(tab, 2).abs() <= 1.0
+    total += newtons(tab, 1)
+  }
+
+  expect (total / 16.0).is_near(6.895 * 9.8, 2.0)
+  expect tab.texts(css(".readings li"))[4] == "Water level"
+}
+
+// Whether a chart has this color where it should draw this value for this frame.
+fn is_charted(
+  tab: BrowserTab,
+  gauge: Gauge,
+  share_of_time: F64,
+  value: F64,
+  color: (Int, Int, Int),
+) -> Bool {
+  chart = css("#chart-{gauge.name}")
+  box = tab.bounding_box(chart)
+  pixel = chart_point(Vector { x: box.width, y: box.height }, gauge, share_of_time, value)
+  found = tab.color_at(chart, pixel.x, pixel.y)
+  (found.r - color.0).abs() + (found.g - color.1).abs() + (found.b - color.2).abs() < 90
+}
+
+test "the readings and the charts show a steady ride's forces, and nothing that's still to come" {
+  tab = open_tab("/")
+  tab.set_frame_rate(5)
+  tab.type("Nose bend", "15")
+  tab.click("Put it in the sea")
+  var design = Design.starter()
+  design.nose = 15
+  expected = Outing(:cove, design)
+  steady = expected.frame(500)
+  share = 500.0 / F64(expected.last_frame())
+  red = (0xd8, 0x43, 0x2f)
+
+  tab.type("Time", "400")
+  wait(300ms)
+  expect not is_charted(tab, :drag, share, -steady.forces.drag.x, red)
+
+  tab.type("Time", "600")
+  wait(300ms)
+  expect is_charted(tab, :drag, share, -steady.forces.drag.x, red)
+  expect is_charted(tab, :lift, share, steady.forces.lift.y, (0x1a, 0x98, 0x50))
+  expect is_charted(tab, :lift, share, steady.forces.buoyancy.y, (0x2f, 0x6f, 0xd6))
+  expect is_charted(tab, :balance, share, steady.pose.pitch.to_degrees(), (0x7d, 0x45, 0xc7))
+
+  tab.type("Time", "500")
+  forces = [steady.forces.lift.y, steady.forces.buoyancy.y, -steady.forces.drag.x]
+  for row, force in forces { expect newtons(tab, row) == force.round() }
+  expect tab.texts(css(".readings b"))[3] == "{-steady.pose.pitch.to_degrees().round()}° nose down"
+}
+
+test "dragging along a chart moves the replay, until the button is let go" {
+  tab = launched()
+  chart = css("#chart-lift")
+  width = tab.bounding_box(chart).width
+  tab.point_at(chart, width / 4.0, 20.0)
+  tab.pointer_down()
+  tab.point_at(chart, width / 2.0, 20.0)
+  tab.pointer_up()
+  tab.point_at(chart, 20.0, 20.0)
+  expect seconds(tab).is_near(Outing(:cove, Design.starter()).voyage.seconds() / 2.0, 0.1)
 }

@@ -42,7 +42,8 @@ fn drift(craft: Craft, surf: Surf) -> List<Frame> {
   claim result.size > 0
 
   var motion = Motion(craft)
-  var frames: List<Frame> = [observe(craft, motion, surf.at(0.0), Forces {})]
+  first_forces = motion.water_forces(craft, surf.at(0.0))
+  var frames: List<Frame> = [observe(craft, motion, surf.at(0.0), first_forces)]
   var frames_stranded = 0
   while frames.size < most_frames and frames_stranded < aftermath {
     forces = advance(edit motion, craft, surf, frames.size - 1)

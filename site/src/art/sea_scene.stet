@@ -1,4 +1,5 @@
 // The replay's picture, which depends only on the outing and the playhead.
+import ./arrows { draw_forces }
 import ./board { draw_board }
 import ./brush { Brush, point, scatter }
 import ./shore { draw_measure, draw_shore, sand_top }
@@ -23,7 +24,7 @@ pub fn sea_camera(outing: Outing, playhead: F64, size: Vector) -> Camera {
   Camera { center: point(x, (calm_level - 0.5) * size.y / scale), scale, size }
 }
 
-pub fn draw_outing(brush: Brush, outing: Outing, playhead: F64) {
+pub fn draw_outing(brush: Brush, outing: Outing, playhead: F64, shows_forces: Bool) {
   camera = sea_camera(outing, playhead, brush.size)
   palette = palette_of(outing.beach)
   sea = outing.sea(playhead)
@@ -53,6 +54,13 @@ pub fn draw_outing(brush: Brush, outing: Outing, playhead: F64) {
     draw_water(brush, camera, sea, palette, 0.33)
     draw_foam(brush, camera, sea)
     draw_sand(brush, camera, sea)
+    if shows_forces {
+      draw_forces(
+        brush,
+        pose.place(outing.craft.balance_point(pose.slide)),
+        outing.frame(number).forces,
+      )
+    }
   })
 }
 

@@ -10,7 +10,9 @@ import ../ride { pace_percent }
 import ../voyage { seconds_at }
 
 fn paint(brush: Brush, _seconds: F64) {
-  if replay.outing is some(outing) { draw_outing(brush, outing, replay.playhead) }
+  if replay.outing is some(outing) {
+    draw_outing(brush, outing, replay.playhead, replay.shows_forces)
+  }
 }
 
 pub view SeaStage(outing: Outing) {
@@ -45,6 +47,9 @@ pub view Transport(outing: Outing) {
       </button>
       <button class="small" aria-pressed={replay.is_slow} on.click={replay.toggle_slow()}>
         "Slow"
+      </button>
+      <button class="small" aria-pressed={replay.shows_forces} on.click={replay.toggle_forces()}>
+        "Arrows"
       </button>
       <output class="clock" aria-live="off">"{seconds_at(replay.frame).to_fixed(1)} s"</output>
     </div>
