@@ -32,18 +32,34 @@ h1 { margin: 0; font-size: 1.7rem; font-weight: 800; letter-spacing: -0.02em; li
 h2 { margin: 0; font-size: 1rem; font-weight: 700 }
 hgroup p { margin: 2px 0 0; font-size: 0.88rem }
 
-main { display: grid; grid-template-columns: minmax(0, 1fr) 320px; gap: 16px; align-items: start }
-.scene, aside { display: grid; grid-template-columns: minmax(0, 1fr); gap: 12px }
+.layout { display: grid; grid-template-columns: minmax(0, 1fr) 320px; gap: 16px; align-items: start; margin: 0; padding: 0 }
+.scene, .side-panel { display: grid; grid-template-columns: minmax(0, 1fr); gap: 10px }
 
-.card { display: grid; gap: 8px; padding: 12px 14px; border: 1.5px solid var(--edge); border-radius: 14px; background: #fffdf8; box-shadow: none }
+.card { display: grid; gap: 6px; padding: 10px 14px; border: 1.5px solid var(--edge); border-radius: 14px; background: #fffdf8; box-shadow: none }
 .card p { margin: 0; font-size: 0.88rem }
 
 canvas { display: block }
-.stage { width: 100%; height: clamp(300px, 100dvh - 290px, 640px); border-radius: 16px; box-shadow: 0 0 0 2px var(--ink) }
+.stage { width: 100%; height: clamp(300px, 100dvh - 230px, 640px); border-radius: 16px; box-shadow: 0 0 0 2px var(--ink) }
 
 .framed { position: relative }
 .heading { display: flex; gap: 8px; align-items: baseline; justify-content: space-between }
 .heading small { white-space: nowrap }
+
+/* The beaches and their pegs */
+
+[role="tablist"] { gap: 6px; max-width: 100%; padding: 2px; border: 0; box-shadow: none }
+[role="tab"] { display: grid; gap: 3px; justify-items: center; height: auto; padding: 6px 12px 7px; border: 1.5px solid var(--edge); border-radius: 12px; color: var(--ink); background: #fffdf8; box-shadow: none; font-size: 0.88rem; font-weight: 700 }
+[role="tab"][aria-selected="true"] { border-color: var(--ink); color: #fff; background: var(--ink) }
+
+.pegs { display: flex; gap: 3px }
+.peg { flex: none; width: 26px; height: 11px; fill: none; stroke: #a3a9ad; stroke-width: 1; stroke-linejoin: round }
+.peg.won { fill: var(--sunny); stroke: #a87400 }
+
+.goals ul { display: grid; gap: 2px; margin: 0; padding: 0; list-style: none; font-size: 0.85rem }
+.goals li { position: relative; display: flex; gap: 8px; align-items: baseline; margin: 0 }
+.goals li.won { color: #17703c }
+.goals > p { color: var(--muted-foreground); font-size: 0.82rem }
+.goals .link { font-size: 0.82rem }
 
 /* The workshop */
 
@@ -89,10 +105,10 @@ canvas { display: block }
 .basket button[aria-pressed="true"] { background: var(--sunny) }
 .item-icon { width: 54px; height: 42px }
 
-#bath { width: 100%; aspect-ratio: 5 / 2; max-height: 160px; border-radius: 8px }
+#bath { width: 100%; aspect-ratio: 3 / 1; max-height: 160px; border-radius: 8px }
 .bath .bad { color: #c2321f; font-weight: 700 }
 
-.item-settings { min-height: 178px; align-content: start; outline: none }
+.item-settings { min-height: 166px; align-content: start; outline: none }
 .placing { display: grid; grid-template-columns: minmax(0, 1fr) auto; gap: 8px }
 
 .slider { display: grid; grid-template-columns: 5.6em minmax(0, 1fr) 2.6em; gap: 8px; align-items: center }
@@ -124,6 +140,14 @@ canvas { display: block }
 .key span { padding: 0 6px; border-radius: 4px; background: #fff1b3 }
 .key span + span { background: #ffd9d2 }
 
+.result { min-height: 200px; align-content: start }
+.result > button { justify-self: start }
+.verdict { display: grid; gap: 4px }
+.news { display: flex; gap: 6px }
+.news span { margin-bottom: 4px; padding: 2px 10px; border: 1.5px solid var(--ink); border-radius: 20px; background: var(--sunny); font-size: 0.85rem; font-weight: 700; animation: pop 0.4s ease-out }
+
+@keyframes pop { from { scale: 0.3 } 70% { scale: 1.15 } }
+
 .card .distance { font-size: 2.8rem; font-weight: 800; font-variant-numeric: tabular-nums; line-height: 1 }
 
 @media (max-width: 1180px) {
@@ -132,7 +156,7 @@ canvas { display: block }
 
 @media (max-width: 860px) {
   .page { padding: 12px }
-  main { grid-template-columns: minmax(0, 1fr) }
+  .layout { grid-template-columns: minmax(0, 1fr) }
   h1 { font-size: 1.45rem }
   .stage { height: auto; aspect-ratio: 4 / 3; max-height: 70dvh }
 }

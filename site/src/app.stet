@@ -1,6 +1,9 @@
 import icons { Icon }
+import widgets/tabs
 import ./dragging
+import ./progress
 import ./replay
+import ./views/beach_view { BeachTabs, Goals }
 import ./views/basket_view { Basket }
 import ./views/bath_view { BathTest }
 import ./views/bench_view { Bench }
@@ -12,7 +15,11 @@ import ./workshop
 
 fn launch_or_return() {
   dragging.cancel()
-  if replay.outing is none { replay.launch(:cove, workshop.design) } else { replay.leave() }
+  if replay.outing is none {
+    replay.launch(progress.beach, workshop.design)
+  } else {
+    replay.leave()
+  }
 }
 
 view Page() {
@@ -20,29 +27,33 @@ view Page() {
     <header>
       <hgroup>
         <h1>"The Ironing Board Surfs"</h1>
-        <p>"Strap on some odds and ends, then leave it to catch a wave by itself."</p>
+        <p>"Strap on odds and ends, then leave it to catch a wave by itself."</p>
       </hgroup>
+      <BeachTabs/>
     </header>
     <main>
-      <div class="scene">
-        if replay.outing is some(outing) {
-          <SeaStage outing={outing}/>
-          <Transport outing={outing}/>
-          <Charts outing={outing}/>
-        } else {
-          <Bench/>
-          <Basket/>
-        }
-      </div>
-      <aside>
-        <LaunchButton/>
-        if replay.outing is some(outing) {
-          <Result outing={outing}/>
-        } else {
-          <Settings/>
-          <BathTest/>
-        }
-      </aside>
+      <tabs.Panel id="beaches" class="layout">
+        <div class="scene">
+          if replay.outing is some(outing) {
+            <SeaStage outing={outing}/>
+            <Transport outing={outing}/>
+            <Charts outing={outing}/>
+          } else {
+            <Bench/>
+            <Basket/>
+          }
+        </div>
+        <div class="side-panel">
+          <LaunchButton/>
+          if replay.outing is some(outing) {
+            <Result outing={outing}/>
+          } else {
+            <Settings/>
+            <BathTest/>
+          }
+          <Goals/>
+        </div>
+      </tabs.Panel>
     </main>
   </div>
 }

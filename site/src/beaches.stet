@@ -1,4 +1,5 @@
 // The five beaches, and the waves that each one gets.
+import json { Json }
 import ./sea { Mark, Surf }
 
 pub table Beach | label: Str      | blurb: Str {
@@ -8,6 +9,8 @@ pub table Beach | label: Str      | blurb: Str {
   mangle        | "The Mangle"    | "Tall, steep and quick. The drop is most of the trouble."
   rinse         | "Long Rinse"    | "A gentle face that fades for ninety meters. Drag decides it."
 }
+
+pub Beach is Json
 
 pub fn Beach.surf(self) -> Surf {
   match self {

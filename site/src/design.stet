@@ -1,4 +1,5 @@
 // What the player decides: the bend of the nose, the set of the legs, and what is strapped where.
+import json { Json }
 import ./basket { Item }
 
 // Stations are the places along the board that have a strap, counted from the tail.
@@ -27,6 +28,7 @@ pub table Spring | label: Str | stiffness: F64 {
 }
 
 pub data Fitting { spot: Spot, tilt: Tilt = 0 }
+pub Fitting is Json
 
 // The fittings are keyed by the basket's items, so nothing else can be attached, and nothing twice.
 pub type Design {
@@ -40,6 +42,8 @@ pub type Design {
   claim every item, fitting in @fittings {
     every other, other_fitting in @fittings { item == other or fitting.spot != other_fitting.spot }
   }
+
+pub Design is Json
 
 // A bare board, with a flat nose and its legs folded.
 pub fn Design.new() -> Design {

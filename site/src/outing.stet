@@ -33,6 +33,12 @@ pub fn Outing.new(beach: Beach, design: Design) -> Outing {
 
 pub fn Outing.last_frame(self) -> Int { @voyage.frames.size - 1 }
 
+// The frame by which it's plain how the voyage has turned out.
+pub fn Outing.settling_frame(self) -> Int {
+  ride = @voyage.ride else return @last_frame()
+  min(ride.last + sightings_a_second / 2, @last_frame())
+}
+
 // The frame with this number, or else the first or the last.
 pub fn Outing.frame(self, number: Int) -> Frame { @voyage.frames[number.clamp(0, @last_frame())] }
 

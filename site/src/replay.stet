@@ -1,6 +1,8 @@
 // The outing that's being watched, if there is one, and how far it has played.
 import ./beaches { Beach }
 import ./design { Design }
+import ./logbook { Logbook }
+import ./progress
 import ./outing { Outing, frame_number }
 import ./ride { sightings_a_second }
 
@@ -15,12 +17,22 @@ pub var shows_forces = true
 // The furthest frame that has been reached.
 pub var seen = 0
 
+pub var logbook_at_launch = Logbook()
+
+pub live is_settled = @seen >= (@outing?.settling_frame() else 0)
+
+// A ride is saved at its launch, so that leaving can't lose it, but isn't shown until it's settled.
+pub live logbook = if @is_settled { progress.logbook } else { @logbook_at_launch }
+
 pub live frame = frame_number(@playhead)
 
 live last_frame = @outing?.last_frame() else 0
 
 pub fn launch(beach: Beach, design: Design) {
-  @outing = Outing(beach, design)
+  launched = Outing(beach, design)
+  @logbook_at_launch = progress.logbook
+  progress.record(launched)
+  @outing = launched
   @playhead = 0.0
   @seen = 0
   @is_playing = true

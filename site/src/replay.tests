@@ -38,7 +38,7 @@ test "the replay stops at its end, and plays again from the start" {
   wait(10s)
   expect tab.texts(css(".distance")) == ["5.7 m"]
   tab.click("Play")
-  expect tab.texts(css(".distance")) == ["0.0 m"] and tab.is_visible("Waiting for a wave")
+  expect seconds(tab) == 0.0 and tab.is_visible("Waiting for a wave")
   expect tab.is_visible("Pause")
 }
 

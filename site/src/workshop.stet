@@ -1,5 +1,6 @@
 // The board that's being built, and every way of changing it.
 import extra/undo
+import ./progress
 import ./basket { Item }
 import ./bench { usual_spot }
 import ./craft { Craft }
@@ -8,7 +9,7 @@ import ./design { Bend, Design, Spot, Spread, Spring, Tilt }
 // A setting that moves through many values in one gesture, which is one step to undo.
 type Dial = nose | legs | tilt(Item)
 
-pub var design = Design.starter()
+pub var design = progress.last_design()
 
 var history = undo.History<Design>.new()
 var dial_in_hand: Dial? = none
@@ -27,6 +28,7 @@ fn change(dial: Dial? = none, make_change: fn(edit Design)) {
   if dial is none or dial != @dial_in_hand { @history.record(@design) }
   @dial_in_hand = dial
   @design = changed
+  progress.save_design(@design)
 }
 
 pub fn release_dial() { @dial_in_hand = none }
@@ -60,10 +62,10 @@ pub fn replace_design(other: Design) { change((edit it) => it = other) }
 
 pub fn undo_change() {
   release_dial()
-  @history.undo(edit @design)
+  if @history.undo(edit @design) { progress.save_design(@design) }
 }
 
 pub fn redo_change() {
   release_dial()
-  @history.redo(edit @design)
+  if @history.redo(edit @design) { progress.save_design(@design) }
 }

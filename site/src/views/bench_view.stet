@@ -5,10 +5,11 @@ import ../art/bench_scene { draw_bench }
 import ../art/brush { Brush, animate }
 import ../design { Design }
 import ../dragging
+import ../progress
 import ../workshop
 
 fn paint(brush: Brush, seconds: F64) {
-  draw_bench(brush, :cove, dragging.preview, dragging.highlighted, seconds)
+  draw_bench(brush, progress.beach, dragging.preview, dragging.highlighted, seconds)
 }
 
 pub view Bench() {

@@ -1,10 +1,44 @@
-// How far the board has ridden.
-import ../goals { meters_text }
+// How far the board has ridden, and once that's settled, how it ended.
+import ../goals { Peg, meters_text, wins }
 import ../outing { Outing }
 import ../replay
+import ../ride { pace_percent }
 
 pub view Result(outing: Outing) {
+  // Once it's settled, the whole distance stays up while the replay is wound back.
+  live frame = if replay.is_settled { outing.last_frame() } else { replay.frame }
+
   <section class="card result" aria-label="Result">
-    <p class="distance">{meters_text(outing.centimeters_by(replay.frame))}</p>
+    <p class="distance">{meters_text(outing.centimeters_by(@frame))}</p>
+    <div class="verdict" role="status">
+      if replay.is_settled {
+        <News outing={outing}/>
+        <h2>{outing.verdict.headline}</h2>
+        <p>{outing.verdict.advice}</p>
+      } else {
+        <p>
+          "A ride counts while the board is on one wave's face with its nose clear, and has at least {pace_percent}% of that wave's speed. It has to hold on for a second."
+        </p>
+      }
+    </div>
+    if not replay.is_settled {
+      <button class="small" on.click={replay.seek(outing.settling_frame())}>
+        "Skip to the result"
+      </button>
+    }
   </section>
+}
+
+view News(outing: Outing) {
+  live centimeters = outing.voyage.centimeters()
+  live before = replay.logbook_at_launch
+  live new_pegs = Peg.all.count(
+    peg => wins(outing.beach, peg, outing.design, @centimeters)
+      and not @before.has_won(outing.beach, peg)
+  )
+
+  <div class="news">
+    if @centimeters > @before.longest(outing.beach) { <span>"New best"</span> }
+    if @new_pegs > 0 { <span>"{@new_pegs.with_noun("peg", "pegs")} won"</span> }
+  </div>
 }

@@ -1,0 +1,95 @@
+import json
+import test_tabs { BrowserTab, css, open_blank_tab, open_tab }
+
+with test_tabs
+
+fn ride_with_nose(tab: BrowserTab, degrees: Int) {
+  tab.type("Nose bend", "{degrees}")
+  tab.click("Put it in the sea")
+}
+
+fn visit_beach(tab: BrowserTab, name: Str) { tab.click(css("[role=tab]", text: name)) }
+
+fn pegs_won(tab: BrowserTab) -> Int { tab.count(css("[role=tab] .peg.won")) }
+
+test "a first try buries its nose, and taking the advice wins a peg" {
+  tab = open_tab("/")
+  ride_with_nose(tab, 0)
+  tab.click("Skip to the result")
+  expect tab.is_visible("It buried its nose") and tab.texts(css(".distance")) == ["5.7 m"]
+  expect tab.texts(css(".news span")) == ["New best"] and pegs_won(tab) == 0
+
+  tab.click("Back to the basket")
+  ride_with_nose(tab, 20)
+  expect pegs_won(tab) == 0 and tab.texts(css(".best")) == ["Best here: 5.7 m"]
+  expect tab.texts(css(".distance")) == ["0.0 m"]
+  tab.click("Skip to the result")
+  expect tab.is_visible("The wave left it behind") and tab.texts(css(".distance")) == ["35.1 m"]
+  expect tab.texts(css(".news span")) == ["New best", "1 peg won"] and pegs_won(tab) == 1
+  expect tab.texts(css(".goals .won:has(svg)")) == ["Ride 15 m (won)"]
+  expect tab.texts(css(".best")) == ["Best here: 35.1 m"]
+
+  // The same ride again is no news.
+  tab.click("Back to the basket")
+  tab.click("Put it in the sea")
+  tab.click("Skip to the result")
+  expect tab.texts(css(".distance")) == ["35.1 m"] and tab.count(css(".news span")) == 0
+}
+
+test "a reload keeps the board, the beach and a ride that wasn't watched to its end" {
+  tab = open_tab("/")
+  ride_with_nose(tab, 20)
+  tab.reload()
+  expect tab.value("Nose bend") == "20" and tab.texts(css(".best")) == ["Best here: 35.1 m"]
+  tab.click("Strip it")
+  tab.click("Undo")
+  visit_beach(tab, "The Mangle")
+  tab.reload()
+  expect tab.value("Nose bend") == "20" and tab.count(css(".best")) == 0
+  expect tab.texts(css(".goals li"))
+    == ["Ride 20 m", "Ride 55 m", "Ride 45 m without bending the nose up"]
+}
+
+test "the best board can be rebuilt" {
+  tab = open_tab("/")
+  ride_with_nose(tab, 20)
+  tab.click("Back to the basket")
+  expect not tab.is_visible("Rebuild that board")
+  tab.click("Strip it")
+  tab.click("Rebuild that board")
+  expect tab.value("Nose bend") == "20" and tab.count(css(".aboard")) == 3
+}
+
+test "changing the beach at sea launches the same board there" {
+  tab = open_tab("/")
+  ride_with_nose(tab, 0)
+  tab.click("Skip to the result")
+  visit_beach(tab, "Long Rinse")
+  expect tab.texts(css(".clock")) == ["0.0 s"]
+  tab.click("Skip to the result")
+  expect tab.texts(css(".best")) == ["Best here: 18.2 m"]
+}
+
+test "two tabs add to one logbook, and each keeps its own board and beach" {
+  (first, second) = (open_tab("/"), open_tab("/"))
+  ride_with_nose(first, 20)
+  expect second.value("Nose bend") == "0"
+  visit_beach(second, "Long Rinse")
+  ride_with_nose(second, 0)
+  first.click("Back to the basket")
+  expect first.value("Nose bend") == "20" and first.texts(css(".best")) == ["Best here: 35.1 m"]
+  visit_beach(first, "Long Rinse")
+  expect first.texts(css(".best")) == ["Best here: 18.2 m"]
+}
+
+test "a saved board that breaks the rules is replaced by the starter" {
+  tab = open_blank_tab()
+  var design = Design()
+  design.attach(:iron, :deck(5))
+
+  // The iron may go at station 4, but station 8 is on the nose.
+  station = each("4", "8")
+  tab.store(:local, "ironing-board.design", json.encode(design).replace("5", station))
+  tab.visit("/")
+  expect tab.count(css(".aboard")) == if station == "4" { 1 } else { 3 }
+}
