@@ -140,9 +140,8 @@ canvas { display: block }
 .key span { padding: 0 6px; border-radius: 4px; background: #fff1b3 }
 .key span + span { background: #ffd9d2 }
 
-.result { min-height: 200px; align-content: start }
-.result > button { justify-self: start }
-.verdict { display: grid; gap: 4px }
+.result { grid-template-rows: auto 1fr auto; min-height: 232px }
+.verdict { display: grid; align-content: start; gap: 4px }
 .news { display: flex; gap: 6px }
 .news span { margin-bottom: 4px; padding: 2px 10px; border: 1.5px solid var(--ink); border-radius: 20px; background: var(--sunny); font-size: 0.85rem; font-weight: 700; animation: pop 0.4s ease-out }
 

@@ -1,5 +1,7 @@
 import icons { Icon }
 import widgets/tabs
+import widgets/toasts
+import ./sharing
 import ./dragging
 import ./progress
 import ./replay
@@ -21,6 +23,8 @@ fn launch_or_return() {
     replay.leave()
   }
 }
+
+task follow_link { sharing.open_link() }
 
 view Page() {
   <div class="page light" on.keydown.escape={dragging.cancel()}>
@@ -55,6 +59,7 @@ view Page() {
         </div>
       </tabs.Panel>
     </main>
+    <toasts.ToastList/>
   </div>
 }
 

@@ -9,6 +9,10 @@ import ./ride { sightings_a_second }
 const slow_motion_rate = 0.25
 
 pub var outing: Outing? = none
+
+// A borrowed board is one that came in a link.
+pub var is_borrowed = false
+
 pub var playhead = 0.0
 pub var is_playing = false
 pub var is_slow = false
@@ -29,13 +33,25 @@ pub live frame = frame_number(@playhead)
 live last_frame = @outing?.last_frame() else 0
 
 pub fn launch(beach: Beach, design: Design) {
-  launched = Outing(beach, design)
+  watch(beach, design)
+  @is_borrowed = false
+  if @outing is some(launched) { progress.record(launched) }
+}
+
+// Plays a ride without entering it in the logbook.
+pub fn watch(beach: Beach, design: Design) {
+  @outing = Outing(beach, design)
   @logbook_at_launch = progress.logbook
-  progress.record(launched)
-  @outing = launched
+  @is_borrowed = true
   @playhead = 0.0
   @seen = 0
   @is_playing = true
+}
+
+// Puts the board that's at sea in at another beach.
+pub fn move_to_beach(beach: Beach) {
+  design = @outing?.design else return
+  if @is_borrowed { watch(beach, design) } else { launch(beach, design) }
 }
 
 pub fn leave() {

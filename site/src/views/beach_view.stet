@@ -10,7 +10,7 @@ import ../workshop
 fn go_to(beach: Beach) {
   if beach == progress.beach { return }
   progress.choose_beach(beach)
-  if replay.outing is not none { replay.launch(beach, workshop.design) }
+  replay.move_to_beach(beach)
 }
 
 pub view BeachTabs() {

@@ -1,7 +1,10 @@
 // How far the board has ridden, and once that's settled, how it ended.
+import icons { Icon }
 import ../goals { Peg, meters_text, wins }
 import ../outing { Outing }
 import ../replay
+import ../sharing
+import ../workshop
 import ../ride { pace_percent }
 
 pub view Result(outing: Outing) {
@@ -12,7 +15,7 @@ pub view Result(outing: Outing) {
     <p class="distance">{meters_text(outing.centimeters_by(@frame))}</p>
     <div class="verdict" role="status">
       if replay.is_settled {
-        <News outing={outing}/>
+        if not replay.is_borrowed { <News outing={outing}/> }
         <h2>{outing.verdict.headline}</h2>
         <p>{outing.verdict.advice}</p>
       } else {
@@ -21,11 +24,30 @@ pub view Result(outing: Outing) {
         </p>
       }
     </div>
-    if not replay.is_settled {
-      <button class="small" on.click={replay.seek(outing.settling_frame())}>
-        "Skip to the result"
-      </button>
-    }
+    <div class="row">
+      if not replay.is_settled {
+        <button class="small" on.click={replay.seek(outing.settling_frame())}>
+          "Skip to the result"
+        </button>
+      } else if not replay.is_borrowed {
+        <button class="small" on.click={sharing.copy_link(outing)}>
+          <Icon name={icons.link}/>"Copy a link to this ride"
+        </button>
+      }
+    </div>
+  </section>
+  if replay.is_borrowed { <Borrowed outing={outing}/> }
+}
+
+view Borrowed(outing: Outing) {
+  fn adopt() {
+    workshop.replace_design(outing.design)
+    replay.leave()
+  }
+
+  <section class="card" aria-label="A friend's board">
+    <p>"This board came in a link. Yours is still on the line."</p>
+    <button class="small" on.click={adopt()}>"Tinker with this one instead"</button>
   </section>
 }
 

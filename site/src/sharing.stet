@@ -1,0 +1,37 @@
+// Links that carry a board and a beach to a friend.
+import browser
+import router
+import widgets/toasts
+import ./beaches { Beach }
+import ./board_code
+import ./outing { Outing }
+import ./progress
+import ./replay
+import ./workshop
+
+pub action copy_link(outing: Outing) {
+  skip if running
+
+  page_address = window.location.origin + window.location.pathname
+  link = "{page_address}?beach={outing.beach.name}&board={board_code.encode(outing.design)}"
+  if await Clipboard.write(link) {
+    toasts.show("Link copied. Whoever opens it will see this ride.", kind: :success)
+  } else {
+    toasts.show("The link couldn't be copied. Here it is: {link}", kind: :warning, duration: 0s)
+  }
+}
+
+// Plays the ride that the address asks for. The visitor's own board and logbook aren't touched.
+pub fn open_link() {
+  code = router.query("board") else return
+  beach = Beach.from_name(router.query("beach") else "")
+
+  // Otherwise each reload would show the friend's ride again.
+  router.replace("?")
+  if (beach, board_code.decode(code)) is (some(place), some(design)) {
+    progress.choose_beach(place)
+    replay.watch(place, design)
+  } else {
+    toasts.show("That link's board is damaged, so here is your own.", kind: :warning)
+  }
+}
