@@ -27,7 +27,7 @@ html, body { background: var(--paper) }
   background: var(--paper);
 }
 
-.page > header { display: flex; flex-wrap: wrap; gap: 8px 24px; align-items: center; justify-content: space-between }
+.page > header { min-width: 0; display: flex; flex-wrap: wrap; gap: 8px 24px; align-items: center; justify-content: space-between }
 h1 { margin: 0; font-size: 1.7rem; font-weight: 800; letter-spacing: -0.02em; line-height: 1.1 }
 h2 { margin: 0; font-size: 1rem; font-weight: 700 }
 hgroup p { margin: 2px 0 0; font-size: 0.88rem }
@@ -153,9 +153,31 @@ canvas { display: block }
   .basket { grid-template-columns: repeat(6, minmax(0, 1fr)) }
 }
 
+/* On a phone there's one column, in the order that things are needed. */
 @media (max-width: 860px) {
-  .page { padding: 12px }
-  .layout { grid-template-columns: minmax(0, 1fr) }
+  .page { grid-template-columns: minmax(0, 1fr); padding: 12px }
   h1 { font-size: 1.45rem }
-  .stage { height: auto; aspect-ratio: 4 / 3; max-height: 70dvh }
+
+  [role="tablist"] { display: grid; grid-template-columns: repeat(5, minmax(0, 1fr)); gap: 4px; width: 100% }
+  [role="tab"] { align-content: space-between; padding: 5px 0 6px; font-size: 0.68rem; line-height: 1.15; white-space: normal }
+  .pegs { gap: 1px }
+  .pegs .peg { width: 19px }
+
+  .layout { grid-template-columns: minmax(0, 1fr); gap: 10px }
+  .scene, .side-panel { display: contents }
+  .framed, .transport, .basket, .item-settings, .result { order: -1 }
+  .launch { position: sticky; bottom: 10px; order: 1; box-shadow: 0 4px 14px #0004 }
+  .item-settings, .result { min-height: 0 }
+
+  .stage, #sea { height: auto; aspect-ratio: 5 / 4; max-height: 70dvh }
+  .overlay { inset: auto 6px 6px }
+  .overlay p { padding: 2px 8px; font-size: 0.7rem }
+
+  .basket { gap: 4px; padding-inline: 6px }
+  .basket button { font-size: 0.62rem }
+  .basket .item-icon { width: 44px; height: 32px }
+
+  .transport, .gauge { grid-template-columns: minmax(0, 1fr); gap: 4px }
+  .charts { margin-top: 0 }
+  .readings { padding: 0 }
 }

@@ -1,3 +1,4 @@
+import browser
 import icons { Icon }
 import widgets/tabs
 import widgets/toasts
@@ -17,6 +18,9 @@ import ./workshop
 
 fn launch_or_return() {
   dragging.cancel()
+
+  // On a phone, the button may be a long way below the picture.
+  window.scroll_to(0, 0)
   if replay.outing is none {
     replay.launch(progress.beach, workshop.design)
   } else {

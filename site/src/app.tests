@@ -182,3 +182,13 @@ test "the bath test weighs the board, and says whether it floats" {
   tab.type("Place", "Beneath, at the tail")
   expect tab.texts(css(".bath [role=status]")) == ["Topples over"]
 }
+
+test "nothing spills off a phone, and the launch button is always in reach" {
+  tab = open_tab("/")
+  tab.resize(360, 700)
+  for button in ["Put it in the sea", "Back to the basket"] {
+    box = tab.bounding_box(button)
+    expect not tab.overflows_horizontally(css("html")) and box.y + box.height <= 700.0
+    tab.click(button)
+  }
+}

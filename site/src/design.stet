@@ -39,6 +39,7 @@ pub type Design {
 }
   claim every item, fitting in @fittings { suits(item, fitting.spot) }
   // A strap holds one thing.
+  // allow(slow-guard): there are only twelve items.
   claim every item, fitting in @fittings {
     every other, other_fitting in @fittings { item == other or fitting.spot != other_fitting.spot }
   }

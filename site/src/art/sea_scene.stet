@@ -77,7 +77,7 @@ fn draw_glints(brush: Brush, camera: Camera, seconds: F64) {
 
 // Each recent frame has thrown up a few drops, higher when the board was fast through the water.
 fn draw_spray(brush: Brush, outing: Outing, playhead: F64) {
-  now = frame_number(playhead)
+  (now, sea_now) = (frame_number(playhead), outing.sea(playhead))
   for number in max(0, now - 30)..=now {
     frame = outing.frame(number)
     vigor = min(frame.water_speed - 0.7, 2.2)
@@ -91,6 +91,7 @@ fn draw_spray(brush: Brush, outing: Outing, playhead: F64) {
       if (source.y - surface.height).abs() > 0.14 { continue }
       velocity = surface.current + point(0.3, 0.5 + 0.6 * scatter(number, drop + 9)) * vigor
       place = point(source.x, surface.height) + velocity * age - point(0.0, 4.9 * age * age)
+      if place.y < sea_now.surface(place.x).height - 0.03 { continue }
       brush.disc(
         place,
         (0.008 + 0.018 * scatter(number, drop + 5)) * (1.0 - 1.8 * age),

@@ -104,13 +104,20 @@ pub fn draw_measure(brush: Brush, camera: Camera, outing: Outing, number: Int) {
 
   draw_flag(brush, point(across(camera, start), level), "Caught!", white, 0.1)
   end = point(across(camera, start + meters), level)
-  if number >= ride.last {
-    draw_flag(brush, end, meters_text(ride.centimeters), sunny, 0.19)
-  }
+  if number >= ride.last { draw_finish(brush, end, meters_text(ride.centimeters)) }
 
   brush.disc(end + point(11.0, -2.0), 12.0, "#e5484d")
   brush.outline(1.5)
   brush.disc(end + point(11.0, -2.0), 4.0, white)
+}
+
+// Once the board has drifted on past the flag, a sign points back to it.
+fn draw_finish(brush: Brush, foot: Vector, distance: Str) {
+  if foot.x > 0.0 {
+    draw_flag(brush, foot, distance, sunny, 0.19)
+  } else {
+    draw_flag(brush, point(52.0, foot.y), "← {distance}", sunny, 0.19)
+  }
 }
 
 fn draw_tape(brush: Brush, camera: Camera, start: F64, meters: F64, level: F64) {
