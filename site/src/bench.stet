@@ -20,7 +20,7 @@ const handle_reach = 0.08
 pub type Grip = item(Item) | nose | legs
 
 pub fn bench_camera(size: Vector) -> Camera {
-  Camera.fitting(Vector { y: -0.13 }, Vector { x: 1.95, y: 1.25 }, size)
+  Camera.fitting(Vector { y: -0.13 }, Vector { x: 2.02, y: 1.25 }, size)
 }
 
 pub fn nose_handle(design: Design) -> Vector { along_board(design.nose, tip_x + 0.14).point }

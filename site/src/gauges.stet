@@ -5,7 +5,7 @@ import ./voyage { Frame }
 pub table Trace | label: Str | color: Literal {
   skimming      | "Skimming" | "#1a9850"
   buoyancy      | "Buoyancy" | "#2f6fd6"
-  drag          | "Backward" | "#d8432f"
+  drag          | "Force"    | "#d8432f"
   pitch         | "Board"    | "#7d45c7"
   slope         | "Water"    | "#5b8a99"
 }
@@ -47,7 +47,8 @@ pub fn Trace.reading(self, frame: Frame) -> Text {
     :pitch => frame.pose.trim()
     :slope if whole == 0 => "level"
     :slope => if whole < 0 { "{-whole}° downhill" } else { "{whole}° uphill" }
-    :drag if whole < 0 => "{-whole} N push"
+    :drag if whole < 0 => "{-whole} N forward"
+    :drag if whole > 0 => "{whole} N backward"
     else => "{whole} N"
   }
 }

@@ -17,12 +17,12 @@ const sample = Frame {
 
 test "each reading comes from its own force or angle" {
   readings = Trace.all.map(trace => trace.reading(sample))
-  expect readings.join(", ") == "26 N, 40 N, 18 N, 11° nose down, 17° downhill"
+  expect readings.join(", ") == "26 N, 40 N, 18 N backward, 11° nose down, 17° downhill"
 }
 
 test "water that overtakes the board is a push" {
   pushed = Frame { ..sample, forces: Forces { drag: Vector { x: 7.0 } }, slope: 0.1 }
-  expect Trace.drag.reading(pushed) == "7 N push" and Trace.slope.reading(pushed) == "6° uphill"
+  expect Trace.drag.reading(pushed) == "7 N forward" and Trace.slope.reading(pushed) == "6° uphill"
 }
 
 expect [200.0, 90.0, 10.0, -90.0].map(newtons => Gauge.lift.depth_of(newtons))

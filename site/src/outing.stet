@@ -79,6 +79,9 @@ pub fn Outing.commentary(self, number: Int) -> Text {
     :nose_buried => "Nose buried!"
     _ if @voyage.ride is some(ride) and number > ride.last => "The ride is over"
     :too_slow => "On the face, but too slow"
+    _ if frame.sighting.face is some(face) and face.crest > frame.sighting.x => {
+      "Wave {face.wave + 1} has rolled under"
+    }
     :off_the_face => "Waiting for a wave"
   }
 }

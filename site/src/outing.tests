@@ -23,3 +23,8 @@ test "a pose between two frames is between their poses" {
   (from, to) = (outing.frame(200).pose.middle.x, outing.frame(201).pose.middle.x)
   expect outing.pose(200.25).middle.x.is_near(0.75 * from + 0.25 * to, 1e-9)
 }
+
+test "a wave that's missed is said to have rolled under" {
+  outing = Outing(:mangle, Design())
+  expect outing.commentary(240) == "Wave 1 has rolled under"
+}

@@ -15,7 +15,7 @@ pub fn palette_of(beach: Beach) -> Palette {
     :suds => colors("#b6b0f2", "#ffe6f0", "#ffffff", "#c3e6ee", "#55c8d8", "#3a6fb5")
     :washboard => colors("#6fb2dd", "#e9f3df", "#fffbe0", "#a5d8cf", "#2cb3a5", "#0c6273")
     :mangle => colors("#56708f", "#c9d5dc", "#e8eef2", "#8fb2bf", "#2a93ad", "#123c63")
-    :rinse => colors("#f59a7c", "#ffe7b3", "#fffbe6", "#f3d2b0", "#3aaebd", "#27508c")
+    :rinse => colors("#f59a7c", "#ffe7b3", "#fffbe6", "#c5c6e2", "#3aaebd", "#27508c")
   }
 }
 
