@@ -4,6 +4,7 @@ import widgets/tabs
 import widgets/toasts
 import ./sharing
 import ./dragging
+import ./keys
 import ./progress
 import ./replay
 import ./views/beach_view { BeachTabs, Goals }
@@ -31,7 +32,7 @@ fn launch_or_return() {
 task follow_link { sharing.open_link() }
 
 view Page() {
-  <div class="page light" on.keydown.escape={dragging.cancel()}>
+  <div class="page light" on.keydown={keys.press(event)}>
     <header>
       <hgroup>
         <h1>"The Ironing Board Surfs"</h1>

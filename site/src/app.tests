@@ -192,3 +192,27 @@ test "nothing spills off a phone, and the launch button is always in reach" {
     tab.click(button)
   }
 }
+
+test "the keys put an item back and undo that, but don't change the board while it's at sea" {
+  tab = open_tab("/")
+  tab.click("Sliding iron, on the board")
+  tab.press("delete")
+  expect aboard(tab).size == 2
+  tab.press("ctrl+z")
+  expect aboard(tab) == starter_items
+  tab.click("Put it in the sea")
+  tab.press("ctrl+shift+z")
+  tab.press("k")
+  expect tab.is_visible("Play")
+  tab.click("Back to the basket")
+  expect aboard(tab) == starter_items
+  tab.press("ctrl+shift+z")
+  expect aboard(tab).size == 2
+}
+
+test "clicking about at random never breaks the page" {
+  set_time_limit(3m)
+  tab = open_tab("/")
+  tab.set_frame_rate(2)
+  tab.run_random_steps(60)
+}
