@@ -58,6 +58,9 @@ pub fn water_forces(part: Part, heading: Vector, velocity: Vector, water: Water)
   // A part that's clear of the water gets nothing from it.
   claim if water.depth <= -reach(part, heading, water.slope) { result == Forces {} }
 
+  // A part that's carried along with the water doesn't skim, however fast the two are going.
+  claim if water.velocity - velocity == Vector {} { result.lift == Vector {} }
+
   wet = wet_share(water.depth, reach(part, heading, water.slope))
   if wet == 0.0 { return Forces {} }
 
@@ -65,6 +68,23 @@ pub fn water_forces(part: Part, heading: Vector, velocity: Vector, water: Water)
   Forces {
     ..flow_forces(part, heading, flow, wet),
     buoyancy: buoyancy(part.liters * wet, water.slope),
+  }
+}
+
+// Moving through still water is just the same as moving that much faster than a current.
+pub proof fn only_speed_through_water_matters(
+  part: Part,
+  heading: Vector,
+  velocity: Vector,
+  water: Water,
+  other_velocity: Vector,
+  other_current: Vector,
+) {
+  claim if identical(water.velocity - velocity, other_current - other_velocity) {
+    identical(
+      water_forces(part, heading, velocity, water),
+      water_forces(part, heading, other_velocity, Water { ..water, velocity: other_current }),
+    )
   }
 }
 

@@ -1,8 +1,8 @@
 // The keyboard's shortcuts.
+import widgets/shortcuts { Command }
 import ./dragging
 import ./replay
 import ./workshop
-import widgets/shortcuts { Command }
 
 type Shortcut = undo | redo | put_back | let_go | play_or_pause
 
