@@ -216,3 +216,36 @@ test "clicking about at random never breaks the page" {
   tab.set_frame_rate(2)
   tab.run_random_steps(60)
 }
+
+test "the bath draws the heavy end lower" {
+  tab = open_tab("/")
+  tab.click("Strip it")
+  tab.click("Detergent jug")
+  tab.type("Place", "On top, at the nose")
+  tab.click("Doorstop brick")
+  tab.type("Place", "On top, at the tail")
+  wait(50ms)
+
+  // The board hangs from the jug, so the jug or a stripe is at the top of the picture, and dry.
+  middle = tab.bounding_box(css("#bath")).width / 2.0
+  top_row = List.filled_by(20, i => tab.color_at(css("#bath"), middle - 20.0 + F64(i) * 2.0, 4.0))
+  expect top_row.any(
+    color => (color.r, color.g, color.b) is (0xff, 0x7d, 0x6b) | (0xff, 0x8a, 0x3d)
+  )
+}
+
+test "one sweep of a slider is one step to undo" {
+  tab = open_tab("/")
+  for x in [60.0, 120.0] {
+    tab.point_at("Nose bend", x, 8.0)
+    tab.pointer_down()
+    tab.point_at("Nose bend", x + 10.0, 8.0)
+    tab.point_at("Nose bend", x + 20.0, 8.0)
+    tab.pointer_up()
+  }
+
+  tab.click("Undo")
+  expect tab.value("Nose bend") != "0"
+  tab.click("Undo")
+  expect tab.value("Nose bend") == "0" and tab.is_disabled("Undo")
+}

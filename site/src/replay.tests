@@ -1,4 +1,6 @@
 import test_tabs { BrowserTab, css, open_tab, wait }
+import ./board_code
+import ./voyage { Frame }
 import ./art/chart { chart_point }
 import ./gauges { Gauge }
 import ./art/sea_scene { sea_camera }
@@ -148,4 +150,47 @@ test "dragging along a chart moves the replay, until the button is let go" {
   tab.pointer_up()
   tab.point_at(chart, 20.0, 20.0)
   expect seconds(tab).is_near(Outing(:cove, Design.starter()).voyage.seconds() / 2.0, 0.1)
+}
+
+fn color_in_sea(tab: BrowserTab, expected: Outing, frame: Int, point: Vector) -> (Int, Int, Int) {
+  wait(300ms)
+  box = tab.bounding_box(css("#sea"))
+  pixel = sea_camera(expected, F64(frame), Vector { x: box.width, y: box.height }).to_pixels(point)
+  color = tab.color_at(css("#sea"), pixel.x, pixel.y)
+  (color.r, color.g, color.b)
+}
+
+test "the picture has the board at its pitch, the iron where it has slid, and each force's arrow" {
+  code = "20~0~slack~jug.12.0~softener.15.0~iron.3.0"
+  expected = Outing(:cove, board_code.decode(code) else panic("the code is wrong"))
+  tab = open_tab("/?beach=cove&board={code}")
+  tab.set_frame_rate(5)
+  tab.resize(1400, 1000)
+  tab.type("Time", "300")
+  Frame { pose, forces, .. } = expected.frame(300)
+  expect pose.pitch < -0.2 and pose.slide > 0.1
+
+  center = pose.place(expected.craft.balance_point(pose.slide))
+  along = center + forces.buoyancy * 0.011 - forces.buoyancy / forces.buoyancy.length() * 0.07
+  expect color_in_sea(tab, expected, 300, along) == (0x2f, 0x6f, 0xd6)
+  (red, _, blue) = color_in_sea(
+    tab,
+    expected,
+    300,
+    center + forces.drag * 0.011 - forces.drag / forces.drag.length() * 0.07,
+  )
+  expect (red, blue) == (0xd8, 0x2f)
+
+  tab.click("Arrows")
+  expect color_in_sea(tab, expected, 300, along) != (0x2f, 0x6f, 0xd6)
+  iron_body = pose.place(Vector { x: -0.15 + pose.slide + 0.04, y: 0.06 })
+  expect color_in_sea(tab, expected, 300, iron_body) == (0x6c, 0x5c, 0xe0)
+}
+
+test "the pace is the board's speed over the wave's, in the frame that's showing" {
+  tab = launched()
+  tab.type("Time", "400")
+  tab.type("Time", "240")
+  speed = Outing(:cove, Design.starter()).frame(240).sighting.speed
+  expect tab.texts(css(".pace")) == ["{speed * 100 / 380}% of the wave's speed"]
 }
