@@ -37,7 +37,7 @@ Proved, for every input:
 - A part that's clear of the water gets no buoyancy, lift or drag. Working out how far a part reaches and how deep it is, and how much buoyancy a wet one gets, is only tested.
 - A part that's carried along with the water gets no lift, and changing its speed and the current's by the same amount changes none of its forces. That lift grows with speed, and by how much, is only tested.
 - In every frame of the ride that's scored, the board's measurements meet rule 3 for one and the same wave, and the distance is from that ride's first frame to its last. The judge misses no ride in the frames that it's given, and picks the longest. Taking those measurements from the simulation is only tested.
-- Each of the twelve things is on the board once or in the basket once. No two share a strap, and each is on a strap that suits it. Attaching or removing one leaves the others alone. That the simulation then counts each thing's mass and volume once is only tested.
+- Each of the twelve things is on the board once or in the basket once. No two share a strap, and each is on a strap that suits it. Attaching or removing one leaves the others alone. Which straps suit the iron, and that the simulation counts each thing's mass and volume once, are only tested.
 - Entering a ride in the logbook never shortens a best distance or takes away a peg, and adds just the pegs that the ride wins. The distances and dares that win them are only tested.
 
 The rest is only tested. That includes the shape of the waves, the motion of the board and the iron, the advice, links and saving, and that all fifteen pegs can be won. Page tests drag, interrupt and undo, and read back the figures and sample pixels of the board, the tape, the arrows and the charts. No test reads the words and numbers that are painted on a canvas.
