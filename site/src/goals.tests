@@ -1,3 +1,4 @@
+import ./design { all_spots }
 import ./craft { Craft }
 import ./samples { build }
 import ./voyage { Voyage }
@@ -51,6 +52,41 @@ test "a dare needs its condition as well as its distance" {
   expect not wins(:mangle, :dare, build(1, []), 9000)
   expect not wins(:rinse, :dare, Design.starter(), 9000)
   expect wins(:mangle, :dare, Design(), 4500) and not wins(:mangle, :dare, Design(), 4499)
+}
+
+// The whole basket, but for the things that are named.
+fn laden_without(left: [Item]) -> Design {
+  var design = Design()
+  for i, item in Item.all {
+    if not left.has(item) {
+      expect design.attach(item, if item == :iron { :deck(0) } else { all_spots()[i + 1] })
+    }
+  }
+
+  design
+}
+
+test "each peg is won at the very distance that it names, and not a centimeter sooner" {
+  (beach, design, (ride, long_ride, dare), words) = each(
+    (Beach.cove, laden_without([]), (15, 45, 35), "with all three weights aboard"),
+    (Beach.suds, Design(), (15, 42, 35), "without the jug or the softener"),
+    (Beach.washboard, build(0, [], legs: 25), (15, 42, 30), "with the legs open 25° or more"),
+    (Beach.mangle, Design(), (20, 55, 45), "without bending the nose up"),
+    (Beach.rinse, laden_without([]), (30, 65, 50), "with the whole basket aboard"),
+  )
+  expect Peg.all.map(peg => describe(beach, peg))
+    == ["Ride {ride} m", "Ride {long_ride} m", "Ride {dare} m {words}"]
+
+  for (peg, meters) in [(Peg.ride, ride), (Peg.long_ride, long_ride), (Peg.dare, dare)] {
+    expect wins(beach, peg, design, meters * 100) and not wins(beach, peg, design, meters * 100 - 1)
+  }
+}
+
+test "leaving one thing behind loses just the dares that ask for it" {
+  left = each(Item.all)
+  design = laden_without([left])
+  expect not wins(:rinse, :dare, design, 9000)
+  expect wins(:cove, :dare, design, 9000) == (left is not :iron | :brick | :sock)
 }
 
 expect [0, 9, 1499, 1500].map(meters_text) == ["0.0 m", "0.0 m", "14.9 m", "15.0 m"]

@@ -27,6 +27,15 @@ pub fn Logbook.enter(edit self, beach: Beach, design: Design, centimeters: Int) 
   claim @longest(beach) == max(old @longest(beach), centimeters)
   claim every other: Beach { other == beach or @longest(other) == old @longest(other) }
 
+  // A best distance is kept with the board that rode it, and a tie leaves the earlier board.
+  claim every place: Beach {
+    if place == beach and centimeters > old @longest(beach) {
+      identical(@best(place), some(Best { centimeters, design }))
+    } else {
+      identical(@best(place), old @best(place))
+    }
+  }
+
   // A peg is never taken away, and is given only for a ride that earns it.
   claim every place: Beach {
     every peg: Peg {

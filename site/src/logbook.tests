@@ -10,6 +10,14 @@ test "a shorter ride can win a dare, and leaves the best ride and its board alon
   expect logbook.best(:cove) is none and not logbook.has_won(:cove, :ride)
 }
 
+test "a longer ride brings its own board, and a tie leaves the earlier one" {
+  var logbook = Logbook()
+  logbook.enter(:cove, Design(), 500)
+  logbook.enter(:cove, Design.starter(), 501)
+  logbook.enter(:cove, Design(), 501)
+  expect logbook.best(:cove) == Best { centimeters: 501, design: Design.starter() }
+}
+
 test "a voyage with no ride isn't a best" {
   var logbook = Logbook()
   logbook.enter(:cove, Design(), 0)

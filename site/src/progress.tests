@@ -60,6 +60,20 @@ test "the best board can be rebuilt" {
   expect tab.value("Nose bend") == "20" and tab.count(css(".aboard")) == 3
 }
 
+test "the board that's rebuilt is the one that beat the last best, and rides as far again" {
+  tab = open_tab("/")
+  for degrees in [0, 20, 1] {
+    ride_with_nose(tab, degrees)
+    tab.click("Back to the basket")
+  }
+
+  tab.click("Rebuild that board")
+  expect tab.value("Nose bend") == "20" and tab.texts(css(".best")) == ["Best here: 35.1 m"]
+  tab.click("Put it in the sea")
+  tab.click("Skip to the result")
+  expect tab.texts(css(".distance")) == ["35.1 m"]
+}
+
 test "changing the beach at sea launches the same board there" {
   tab = open_tab("/")
   ride_with_nose(tab, 0)
