@@ -19,6 +19,12 @@ pub data Outing {
 }
 
 pub fn Outing.new(beach: Beach, design: Design) -> Outing {
+  // What's judged is this design's own craft, in this beach's own waves.
+  claim result.beach == beach and identical(result.design, design)
+  claim identical((result.craft, result.surf), (Craft(design), beach.surf()))
+  claim last Voyage.new(launched, waves) returned ridden
+    and identical((launched, waves, ridden), (result.craft, result.surf, result.voyage))
+
   (craft, surf) = (Craft(design), beach.surf())
   voyage = Voyage(craft, surf)
   Outing {
@@ -55,6 +61,15 @@ pub fn Outing.pose(self, playhead: F64) -> Pose {
 
 // How much of the ride has been covered by this frame.
 pub fn Outing.centimeters_by(self, number: Int) -> Int {
+  // Nothing is added before the wave is caught, or after it's lost.
+  claim match @voyage.ride {
+    none => result == 0
+    some(ride) if number <= ride.first => result == 0
+    some(ride) if number >= ride.last => result == ride.centimeters
+    some(ride) =>
+      result == @voyage.frames[number].sighting.x - @voyage.frames[ride.first].sighting.x
+  }
+
   ride = @voyage.ride else return 0
   @frame(number.clamp(ride.first, ride.last)).sighting.x - @frame(ride.first).sighting.x
 }

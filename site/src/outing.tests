@@ -18,6 +18,22 @@ test "the commentary follows the starter from its launch to its dive" {
     == "Waiting for a wave; On the face, but too slow; Riding wave 1!; Nose buried!"
 }
 
+test "the sea that's drawn for a frame is the one that was judged" {
+  outing = Outing(each(Beach.all), Design.starter())
+  for number, frame in outing.voyage.frames {
+    face = frame.sighting.face else continue
+    expect outing.sea(F64(number)).waves[face.wave].crest.is_near(F64(face.crest) / 100.0, 0.0051)
+  }
+}
+
+test "the pace reads 80% or more just when the judge finds it fast enough" {
+  outing = Outing(each(Beach.all), Design.starter())
+  for number, frame in outing.voyage.frames {
+    face = frame.sighting.face else continue
+    expect (outing.pace(number) >= 80) == (5 * frame.sighting.speed >= 4 * face.speed)
+  }
+}
+
 test "a pose between two frames is between their poses" {
   outing = Outing(:cove, Design.starter())
   (from, to) = (outing.frame(200).pose.middle.x, outing.frame(201).pose.middle.x)

@@ -45,6 +45,13 @@ pub data Water { depth: F64, slope: F64 = 0.0, velocity: Vector = Vector {} }
 pub data Surface { height: F64, slope: F64, current: Vector }
 
 pub fn Surf.at(self, time: F64) -> Sea {
+  // The waves are numbered as they arrive, and every one moves at the speed that the judge is told.
+  claim identical((result.speed, result.face_length), (@speed, @face_length))
+  claim result.waves.size == @heights.size
+  claim every i, wave in result.waves {
+    identical(wave.crest, first_crest - F64(i) * wave_spacing + @speed * time)
+  }
+
   var waves = List<Wave>()
   for i, full_height in @heights {
     crest = first_crest - F64(i) * wave_spacing + @speed * time

@@ -24,11 +24,27 @@ pub type Voyage { pub readonly frames: List<Frame>, pub readonly ride: Ride? }
   // The ride that's scored is one that the replay shows, from its first frame to its last.
   claim if @ride is some(ride) {
     0 <= ride.first < ride.last < @frames.size
+      and ride.last - ride.first >= 60
       and ride.centimeters == @frames[ride.last].sighting.x - @frames[ride.first].sighting.x
       and every i in ride.first..=ride.last { keeps_pace(@frames[i].sighting, ride.wave) }
   }
 
 pub fn Voyage.new(craft: Craft, surf: Surf) -> Voyage {
+  // Each frame is judged against the sea as it is at that frame's own time.
+  claim every i, frame in result.frames { is_true_to(frame, craft, surf.at(F64(i) / 60.0)) }
+
+  // Cutting the replay short hides no ride, and the longest that it shows is the one that's scored.
+  claim every wave: Int {
+    every first in 0..result.frames.size {
+      every last in first + 60..result.frames.size {
+        if every i in first..=last { keeps_pace(result.frames[i].sighting, wave) } {
+          result.ride is some(ride)
+            and ride.centimeters >= result.frames[last].sighting.x - result.frames[first].sighting.x
+        }
+      }
+    }
+  }
+
   var frames = drift(craft, surf)
   ride = best_ride(frames.map(frame => frame.sighting))
 
@@ -40,6 +56,7 @@ pub fn Voyage.new(craft: Craft, surf: Surf) -> Voyage {
 // Leaves the craft in the sea until the last wave has passed, or it's plainly finished.
 fn drift(craft: Craft, surf: Surf) -> List<Frame> {
   claim result.size > 0
+  claim every i, frame in result { is_true_to(frame, craft, surf.at(F64(i) / 60.0)) }
 
   var motion = Motion(craft)
   first_forces = motion.water_forces(craft, surf.at(0.0))
@@ -83,7 +100,20 @@ fn advance(edit motion: Motion, craft: Craft, surf: Surf, frame: Int) -> Forces 
   total / F64(steps_a_frame)
 }
 
+// Whether the judge was told what the frame's picture shows.
+spec fn is_true_to(frame: Frame, craft: Craft, sea: Sea) -> Bool {
+  (pose, sighting) = (frame.pose, frame.sighting)
+  nose = pose.place(craft.nose_tip)
+  is_reading(sighting.x, pose.middle.x)
+    and is_reading(sighting.nose_depth, sea.surface(nose.x).height - nose.y)
+    and sighting.is_upright == (pose.pitch.cos() > 0.5)
+    and if sighting.face is some(face) { is_real(face, sea) }
+}
+
 fn observe(craft: Craft, motion: Motion, sea: Sea, forces: Forces) -> Frame {
+  claim is_true_to(result, craft, sea)
+  claim is_reading(result.sighting.speed, motion.velocity.x)
+
   pose = motion.pose(craft)
   water = sea.water(pose.middle)
   sighting = Sighting {
@@ -98,7 +128,32 @@ fn observe(craft: Craft, motion: Motion, sea: Sea, forces: Forces) -> Frame {
   Frame { pose, forces, slope: water.slope.atan(), water_speed, sighting }
 }
 
+// Whether this is a length in meters, to the nearest centimeter.
+spec fn is_reading(reading: Int, meters: F64) -> Bool {
+  (meters * 100.0).round().to_int() == reading
+}
+
+// Whether this is the face of a wave that's in the sea and still standing, under its own number.
+spec fn is_real(face: Face, sea: Sea) -> Bool {
+  wave = sea.waves.get(face.wave) else return false
+  not (wave.height < 0.05)
+    and is_reading(face.crest, wave.crest)
+    and is_reading(face.foot, wave.crest + sea.face_length)
+    and is_reading(face.speed, sea.speed)
+}
+
 fn nearest_face(sea: Sea, x: F64) -> Face? {
+  claim if result is some(face) { is_real(face, sea) }
+
+  // The wave that's nearest is never overlooked while it stands.
+  claim every i, wave in sea.waves {
+    is_nearest = every j, other in sea.waves {
+      i == j or (wave.crest - x).abs() < (other.crest - x).abs()
+    }
+
+    if is_nearest and wave.height >= 0.05 { result?.wave == i }
+  }
+
   wave = try List.filled_by(sea.waves.size, i => i).min_by(i => (sea.waves[i].crest - x).abs())
   if sea.waves[wave].height < lowest_wave { return none }
   crest = sea.waves[wave].crest
@@ -111,5 +166,7 @@ fn nearest_face(sea: Sea, x: F64) -> Face? {
 }
 
 fn centimeters(meters: F64) -> Int {
+  claim if meters.abs() <= 1e6 { (F64(result) / 100.0 - meters).abs() <= 0.00501 }
+
   (meters * 100.0).round().to_int() else panic("the craft's motion has blown up")
 }

@@ -2,6 +2,7 @@ import ./basket { Item }
 import ./beaches { Beach }
 import ./design { Bend, Design, Spot, Spread, Spring, Tilt }
 import ./ride { standing }
+import ./sea { sample_surf }
 
 fn starter_with_nose(nose: Bend) -> Voyage {
   var design = Design.starter()
@@ -30,6 +31,48 @@ test "a ride stays on the slope of the real surface, and covers the ground that 
 
   expect (F64(ride.centimeters) / 100.0).is_near(3.8 * seconds_at(ride.last - ride.first), 3.6)
   expect voyage.frames.size == ride.last + 180
+}
+
+// Two waves that are 1 m and 0.5 m high, with faces 3 m long, which die between 10 m and 30 m.
+// After four seconds their crests are at 5 m and -12 m.
+test "a face has its own wave's number, crest and foot, and goes when the wave is under 5 cm" {
+  sea = sample_surf.at(4.0)
+  expect nearest_face(sea, 6.0) == Face { wave: 0, crest: 500, foot: 800, speed: 400 }
+  expect nearest_face(sea, -9.0) == Face { wave: 1, crest: -1200, foot: -900, speed: 400 }
+  expect nearest_face(sample_surf.at(9.95), 30.0)?.crest == 2880
+  expect nearest_face(sample_surf.at(10.05), 30.0) is none
+  expect nearest_face(Sea.calm(), 0.0) is none
+}
+
+// This looks at the surface alone, and not at the list of waves that the judge is told about.
+test "at every beach, a place is on a face just where the water slopes down toward the shore" {
+  surf = Surf { ..each(Beach.all).surf(), chop: 0.0 }
+  var waves_met = List<Int>()
+  for tenths in 0..350 by 3 {
+    sea = surf.at(F64(tenths) / 10.0)
+    for x in -500..10_000 by 23 {
+      face = nearest_face(sea, F64(x) / 100.0)
+      surface = sea.surface(F64(x) / 100.0)
+      if face is some(it) and it.crest < x < it.foot {
+        expect surface.slope < 0.0 and sea.surface(F64(it.crest) / 100.0).height > 0.0499
+        if x == 6 and waves_met.last() != it.wave { waves_met.push(it.wave) }
+      } else if face is not some(it) or (x != it.crest and x != it.foot) {
+        expect surface.slope >= 0.0 or surface.height < 0.05
+      }
+    }
+  }
+
+  expect waves_met == [0, 1, 2]
+}
+
+test "the speed that's judged is the speed at which the hull's balance point covers the ground" {
+  craft = Craft(Design.starter())
+  frames = Voyage(craft, each(Beach.all).surf()).frames
+  places = frames.map(frame => frame.pose.place(craft.hull_center).x * 100.0)
+  for i in 1..frames.size {
+    speeds = [frames[i - 1].sighting.speed, frames[i].sighting.speed]
+    expect ((places[i] - places[i - 1]) * 60.0).is_near(F64(speeds.sum()) / 2.0, 5.0)
+  }
 }
 
 test "drifting shoreward on waves that roll under isn't a ride" {
