@@ -2,6 +2,7 @@ import ./basket { Item }
 import ./beaches { Beach }
 import ./design { Bend, Design, Spot, Spread, Spring, Tilt }
 import ./ride { standing }
+import ./samples { build }
 import ./sea { sample_surf }
 
 fn starter_with_nose(nose: Bend) -> Voyage {
@@ -79,6 +80,47 @@ test "drifting shoreward on waves that roll under isn't a ride" {
   voyage = Voyage(Craft(Design()), Beach.mangle.surf())
   expect voyage.ride is none
   expect (voyage.frames.last()?.sighting.x else 0) > 1000
+}
+
+// Each board ends its voyage in a different way.
+test "a voyage ends after three seconds capsized, sunk or in the shallows" {
+  var slick = build(25, [(:jug, :deck(2)), (:milk, :belly(8)), (:duck, :deck(3))])
+  slick.attach(:tea_tray, :belly(2))
+  slick.attach(:baking_sheet, :belly(5))
+  (design, is_capsized, is_sunk, is_ashore) = each(
+    (build(25, [(:jug, :belly(1)), (:sock, :belly(8))]), true, false, false),
+    (build(0, [(:iron, :deck(4)), (:brick, :deck(3))]), false, true, false),
+    (slick, false, false, true),
+  )
+  states = drift(Craft(design), Beach.cove.surf()).map(frame => {
+    pose = frame.pose
+    (pose.degrees().abs() >= 60.0, pose.middle.y < -0.7, pose.middle.x > 50.0)
+  })
+
+  last_afloat = states.find_last_where(it => it == (false, false, false)) else panic("it never was")
+  expect states.size - 1 - last_afloat == 180
+  expect states[last_afloat + 1] == (is_capsized, is_sunk, is_ashore)
+}
+
+test "a board that rights itself in time gets its three seconds afresh" {
+  craft = Craft(build(0, [(:iron, :deck(0)), (:brick, :belly(0)), (:jug, :deck(8))]))
+  frames = drift(craft, Beach.cove.surf())
+  expect frames.count(frame => not frame.sighting.is_upright) > 180
+  expect frames.last()?.sighting.is_upright == true
+}
+
+test "a voyage that isn't stranded ends once the last crest is 4 m past the board" {
+  surf = each(Beach.all).surf()
+  craft = Craft(build(30, [(:jug, :belly(7))], legs: 40))
+  frames = drift(craft, surf)
+  last = frames.size - 1
+  lead = surf.at(seconds_at(last)).waves[2].crest - frames[last].pose.place(craft.hull_center).x
+  expect 4.0 < lead < 4.1
+}
+
+test "the limit on frames never cuts a set short" {
+  surf = each(Beach.all).surf()
+  expect surf.at(seconds_at(most_frames)).waves.all(wave => wave.crest > surf.shore + 10.0)
 }
 
 test "the order of building makes no difference" {
