@@ -24,6 +24,30 @@ test "a bottle on end is wet by its length, and not by its height" {
   expect upright.buoyancy.y.is_near(4.9, 1e-9)
 }
 
+test "however a bottle lies, it's dry while its corners are, and half wet at its middle" (
+  degrees: i16,
+  steepness: i8,
+) {
+  heading = Vector.at_angle(F64(degrees).to_radians())
+  slope = F64(steepness) / 100.0
+  corners =
+    [Vector { x: 0.15, y: 0.05 }, Vector { x: 0.15, y: -0.05 }].map(it => it.turned(heading))
+  clearance =
+    max((corners[0].y - slope * corners[0].x).abs(), (corners[1].y - slope * corners[1].x).abs())
+  newtons = [-clearance - 1e-9, -0.6 * clearance, 0.0, clearance].map(depth => {
+    water_forces(bottle, heading, Vector {}, Water { depth, slope }).buoyancy.y
+      * (1.0 + slope * slope)
+  })
+
+  expect newtons[0] == 0.0 and newtons[2].is_near(9.8, 1e-9) and newtons[3].is_near(19.6, 1e-6)
+  expect newtons[1] <= 0.2 * 19.6 + 1e-6
+}
+
+test "a bottle that's tipped, or level on a slope, reaches by both its length and its height" {
+  expect reach(bottle, Vector { x: 0.8, y: -0.6 }, 0.0).is_near((0.6 * 0.3 + 0.4 * 0.1) / 2.0, 1e-9)
+  expect reach(bottle, level, -0.5).is_near((0.5 * 0.3 + 0.5 * 0.1) / 2.0, 1e-9)
+}
+
 test "on a wave's face, buoyancy leans toward the shore" {
   forces = water_forces(bottle, level, Vector {}, Water { depth: 1.0, slope: -0.5 })
   expect is_near(forces.buoyancy, Vector { x: 7.84, y: 15.68 })
@@ -36,6 +60,19 @@ test "a tray that's tipped up lifts, and nearly four times as hard at twice the 
   slow = water_forces(tray, heading, Vector { x: 2.0 }, deep)
   expect is_near(slow.lift, Vector { y: 172.8 }) and is_near(slow.drag, Vector { x: -129.6 })
   expect is_near(water_forces(tray, heading, Vector { x: 4.0 }, deep).lift, Vector { y: 672.0 })
+}
+
+test "a tray that's tipped up lifts harder the faster it goes" (degrees: u8, speed: u8, gain: u8) {
+  heading = Vector.at_angle(F64(1 + degrees % 60).to_radians())
+  lifts = [F64(speed), F64(speed) + F64(gain) + 1.0].map(
+    it => water_forces(tray, heading, Vector { x: it / 32.0 }, deep).lift.y
+  )
+  expect 0.0 <= lifts[0] < lifts[1]
+}
+
+test "a tray that's half under gets half the lift and half the drag" {
+  half = water_forces(tray, Vector { x: 0.8, y: 0.6 }, Vector { x: 2.0 }, Water { depth: 0.0 })
+  expect is_near(half.lift, Vector { y: 86.4 }) and is_near(half.drag, Vector { x: -64.8 })
 }
 
 test "a tray that's tipped down dives" {
