@@ -1,3 +1,5 @@
+import ./samples { Plan }
+
 fn is_at(point: Vector, x: F64, y: F64) -> Bool { (point - Vector { x, y }).length() < 1e-3 }
 
 // The board is 0.492 square meters, at 7 kg and 10 liters each. The legs add 1.6 kg and 0.6 liters.
@@ -19,6 +21,16 @@ test "each attached item is counted once, however often it's been moved" (
   craft = Craft(design)
   expect craft.kilograms().is_near(5.045 + extras.sum(item => item.kilograms), 0.001)
   expect craft.liters().is_near(5.521 + extras.sum(item => item.liters), 0.001)
+}
+
+test "every part is within the sizes that the proofs about buoyancy cover" (plan: Plan) {
+  craft = Craft(plan.design())
+  var parts = craft.hull
+  if craft.slider is some(slider) { parts.push(slider.iron) }
+  for part in parts {
+    expect 0.001 <= part.length <= 5.0 and 0.001 <= part.height <= 5.0
+    expect 0.0 <= part.liters <= 100.0 and part.heading.length().is_near(1.0, 1e-9)
+  }
 }
 
 test "bending the nose lifts its tip and its straps, and leaves the rest alone" {

@@ -1,4 +1,6 @@
+import ./beaches { Beach }
 import ./design { Design }
+import ./samples { Plan }
 
 fn with_iron() -> Craft {
   var design = Design()
@@ -21,6 +23,74 @@ test "in the air, the craft falls like a stone, however it spins and the iron ra
   places = [0, 300, 600].map(steps => balance_point(craft, run(craft, start, steps)))
   acceleration = (places[0] + places[2] - places[1] * 2.0) / 0.25
   expect acceleration.x.is_near(0.0, 0.02) and acceleration.y.is_near(-9.8, 0.02)
+}
+
+// The water's forces, added up from where the picture has each part now and an instant later.
+fn forces_by_parts(craft: Craft, motion: Motion, sea: Sea) -> Forces {
+  instant = 1e-7
+  later = Motion {
+    ..motion,
+    position: motion.position + motion.velocity * instant,
+    pitch: motion.pitch + motion.spin * instant,
+    slide: motion.slide + motion.slide_speed * instant,
+  }
+
+  var parts = craft.hull.map(part => (part, 0.0))
+  if craft.slider is some(slider) { parts.push((slider.iron, 1.0)) }
+
+  var total = Forces {}
+  for (part, looseness) in parts {
+    places = [motion, later].map(
+      it => it.pose(craft).place(part.center + Vector { x: it.slide * looseness })
+    )
+    heading = Vector.at_angle(motion.pitch + part.heading.angle())
+    total += water_forces(part, heading, (places[1] - places[0]) / instant, sea.water(places[0]))
+  }
+
+  total
+}
+
+fn is_close(a: Vector, b: Vector) -> Bool { (a - b).length() <= 1e-3 + 1e-5 * b.length() }
+
+test "each part feels the water that's at its own place, at its own speed through that water" (
+  plan: Plan,
+  beach: Beach,
+  place: (i8, i8),
+  velocity: (i8, i8),
+  turning: (i8, i8),
+  sliding: (i8, i8),
+) {
+  var design = plan.design()
+  design.attach(:iron, :deck(3))
+  craft = Craft(design)
+  sea = beach.surf().at(3.0)
+  x = sea.waves[0].crest + 1.0 + F64(place.0) / 32.0
+  motion = Motion {
+    position: Vector { x, y: sea.surface(x).height + F64(place.1) / 200.0 },
+    velocity: Vector { x: F64(velocity.0), y: F64(velocity.1) } / 25.0,
+    pitch: F64(turning.0) / 40.0,
+    spin: F64(turning.1) / 25.0,
+    slide: F64(sliding.0) / 1000.0,
+    slide_speed: F64(sliding.1) / 100.0,
+  }
+
+  (found, expected) = (motion.water_forces(craft, sea), forces_by_parts(craft, motion, sea))
+  expect is_close(found.buoyancy, expected.buoyancy)
+  expect is_close(found.lift, expected.lift) and is_close(found.drag, expected.drag)
+}
+
+test "a craft that's clear of the water gets nothing from it, however fast it goes" (
+  plan: Plan,
+  speed: i8,
+  pitch: i8,
+) {
+  motion = Motion {
+    position: Vector { y: 3.0 },
+    velocity: Vector { x: F64(speed) },
+    pitch: F64(pitch),
+  }
+
+  expect motion.water_forces(Craft(plan.design()), Beach.mangle.surf().at(2.4)) == Forces {}
 }
 
 test "at rest, buoyancy carries the whole weight and nothing skims" {

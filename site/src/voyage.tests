@@ -4,6 +4,7 @@ import ./design { Bend, Design, Spot, Spread, Spring, Tilt }
 import ./ride { standing }
 import ./samples { build }
 import ./sea { sample_surf }
+import ./vector { Vector }
 
 fn starter_with_nose(nose: Bend) -> Voyage {
   var design = Design.starter()
@@ -74,6 +75,36 @@ test "the speed that's judged is the speed at which the hull's balance point cov
     speeds = [frames[i - 1].sighting.speed, frames[i].sighting.speed]
     expect ((places[i] - places[i - 1]) * 60.0).is_near(F64(speeds.sum()) / 2.0, 5.0)
   }
+}
+
+test "the forces that are charted, with gravity, are the ones that move the craft" {
+  craft = Craft(build(15, [(:jug, :belly(4)), (:tea_tray, :belly(2))]))
+  frames = Voyage(craft, Beach.cove.surf()).frames
+  var velocity = Vector {}, place = craft.hull_center
+  for frame in frames[1..400] {
+    gain = (frame.forces.total() / craft.kilograms() - Vector { y: 9.8 }) / 60.0
+    place += (velocity + gain * 0.55) / 60.0
+    velocity += gain
+    expect (velocity.x * 100.0).is_near(F64(frame.sighting.speed), 0.501)
+    expect (frame.pose.place(craft.hull_center) - place).length() < 0.001
+  }
+
+  expect velocity.x > 3.0
+}
+
+test "a frame has the slope of the water under the board, and its speed through that water" {
+  sea = sample_surf.at(4.0)
+  craft = Craft(Design())
+
+  // Halfway down a face that's 1 m high and 3 m long, the water is 5/16 m high and slopes by a
+  // half. It runs at 5/8 m/s, and rises at 27/16 m/s.
+  motion = Motion {
+    position: Vector { x: 6.5, y: 0.3125 } + craft.hull_center,
+    velocity: Vector { x: 0.625 + 3.0, y: 1.6875 - 4.0 },
+  }
+
+  frame = observe(craft, motion, sea, Forces {})
+  expect frame.slope.tan().is_near(-0.5, 1e-9) and frame.water_speed.is_near(5.0, 1e-9)
 }
 
 test "drifting shoreward on waves that roll under isn't a ride" {
@@ -149,6 +180,7 @@ test "no design is flung about by the arithmetic" (
 
   for frame in Voyage(Craft(design), beach.surf()).frames {
     expect frame.sighting.speed.abs() < 1000 and -3.0 < frame.pose.middle.y < 3.0
+    expect frame.slope.tan().abs() < 2.0  // The proofs about buoyancy cover slopes up to 10.
     expect frame.pose.slide.abs() < 0.32 and frame.forces.total().length() < 3000.0
   }
 }
