@@ -5,6 +5,8 @@ import widgets/toasts
 import ./sharing
 import ./dragging
 import ./keys
+import ./logbook { Logbook }
+import ./outing { Outing }
 import ./progress
 import ./replay
 import ./views/beach_view { BeachTabs, Goals }
@@ -16,6 +18,19 @@ import ./views/replay_view { SeaStage, Transport }
 import ./views/result_view { Result }
 import ./views/settings_view { Settings }
 import ./workshop
+
+// Whatever the player does, only a launch writes in the logbook.
+claim never uses Logbook.enter except [progress.record]
+claim never uses progress.record except [replay.launch]
+
+// What's entered is the beach, the board and the ride of an outing that was simulated.
+claim before Logbook.enter(_, place, board, distance) {
+  any Outing.new(_, _) returned ridden {
+    place == ridden.beach
+      and identical(board, ridden.design)
+      and distance == (ridden.voyage.ride?.centimeters else 0)
+  }
+}
 
 fn launch_or_return() {
   dragging.cancel()

@@ -52,9 +52,23 @@ pub data Craft {
 }
 
 pub fn Craft.new(design: Design) -> Craft {
+  // After the board's eight strips and the legs' four halves comes one part for each thing that's
+  // strapped on, with that thing's mass and volume. The iron is kept apart, on its slider.
+  spec fixed = design.attached().filter(item => item != :iron)
+  claim result.hull.size == 12 + fixed.size
+  claim every i, item in fixed { is_made_of(result.hull[12 + i], item) }
+  claim if result.slider is some(slider) {
+    design.has(:iron) and is_made_of(slider.iron, :iron)
+  } else {
+    not design.has(:iron)
+  }
+
   var hull = strips(design.nose) + legs(design.legs).flat_map(leg => leg_parts(leg))
   var slider: Slider? = none
-  for item in design.attached() {
+  attached = design.attached()
+  for at, item in attached {
+    invariant (slider is not none) == attached[..at].has(:iron)
+
     part = item_part(design, item, design.fittings.get(item) else continue)
     if item == :iron { slider = Slider(part, design.spring.stiffness) } else { hull.push(part) }
   }
@@ -68,6 +82,10 @@ pub fn Craft.new(design: Design) -> Craft {
   hull_inertia = hull.sum(part => inertia_about(part, hull_center))
   nose_tip = along_board(design.nose, tip_x).point
   Craft { hull, slider, hull_kilograms, hull_center, hull_inertia, nose_tip }
+}
+
+spec fn is_made_of(part: Part, item: Item) -> Bool {
+  identical((part.kilograms, part.liters), (item.kilograms, item.liters))
 }
 
 pub fn Craft.kilograms(self) -> F64 { @hull_kilograms + (@slider?.iron.kilograms else 0.0) }
@@ -167,6 +185,8 @@ pub fn side_of(spot: Spot) -> F64 {
 }
 
 pub fn item_part(design: Design, item: Item, fitting: Fitting) -> Part {
+  claim is_made_of(result, item)
+
   mount = mount_of(design, fitting.spot)
   tilt = Vector.at_angle(F64(fitting.tilt).to_radians())
 

@@ -77,14 +77,33 @@ pub table suits(item: Item, spot: Spot) -> Bool {
   _     | _              => true
 }
 
+// A strap suits the iron just if it's on top, and behind the bend.
+claim every station: Station {
+  suits(:iron, :deck(station)) == (station < 7) and not suits(:iron, :belly(station))
+}
+
+claim not suits(:iron, :back_foot) and not suits(:iron, :front_foot)
+
+claim every item: Item {
+  every spot: Spot { item == :iron or suits(item, spot) }
+}
+
 pub fn Design.has(self, item: Item) -> Bool { @fittings.has(item) }
 
 pub fn Design.has_room(self, item: Item, spot: Spot) -> Bool {
+  // A strap that suits a thing is refused only if something else is on it.
+  spec is_taken = any other, fitting in @fittings { other != item and fitting.spot == spot }
+  claim result == (suits(item, spot) and not is_taken)
+
   suits(item, spot) and @fittings.all((other, fitting) => other == item or fitting.spot != spot)
 }
 
 // What's strapped on, in the basket's order, so that the order of building never changes a ride.
-pub fn Design.attached(self) -> List<Item> { Item.all.filter(item => @has(item)) }
+pub fn Design.attached(self) -> List<Item> {
+  claim every item: Item { result.has(item) == @fittings.has(item) }
+
+  Item.all.filter(item => @has(item))
+}
 
 pub fn Design.in_basket(self) -> List<Item> { Item.all.filter(item => not @has(item)) }
 
@@ -117,6 +136,9 @@ pub fn Design.detach(edit self, item: Item) {
 
 // Only a tray or a scoop that's on the board can be tilted.
 pub fn Design.tilt(edit self, item: Item, tilt: Tilt) {
+  // Tilting a thing moves nothing, and takes nothing from the basket.
+  claim every other: Item { @fittings.get(other)?.spot == old @fittings.get(other)?.spot }
+
   if not item.can_tilt() { return }
   spot = @fittings.get(item)?.spot else return
   @fittings[item] = Fitting { spot, tilt }

@@ -23,6 +23,10 @@ pub action copy_link(outing: Outing) {
 
 // Plays the ride that the address asks for. The visitor's own board and logbook aren't touched.
 pub fn open_link() {
+  claim never uses progress.record
+  claim never uses progress.save_design
+  claim never uses workshop.change
+
   code = router.query("board") else return
   beach = Beach.from_name(router.query("beach") else "")
 
