@@ -77,6 +77,59 @@ test "the tape on the beach runs from the catch to the end of the ride, and no f
   expect has_tape_at(tab, ride.last + 30, 5.6) and not has_tape_at(tab, ride.last + 30, 6.1)
 }
 
+// The color at an offset in pixels from the place on the tape that's this many meters along it.
+fn beach_color(
+  tab: BrowserTab,
+  expected: Outing,
+  frame: Int,
+  meters: F64,
+  offset: Vector,
+) -> (Int, Int, Int) {
+  start = expected.frame(expected.voyage.ride?.first else 0).pose.middle.x
+  box = tab.bounding_box(css("#sea"))
+  camera = sea_camera(expected, F64(frame), Vector { x: box.width, y: box.height })
+  x = camera.to_pixels(Vector { x: start + meters }).x
+  color = tab.color_at(css("#sea"), x + offset.x, box.height * 0.285 + offset.y)
+  (color.r, color.g, color.b)
+}
+
+fn is_inked(color: (Int, Int, Int)) -> Bool { color.0 < 140 and color.1 < 140 }
+
+// What's written is proved in art/shore.stet. This sees that it reaches the canvas.
+test "each meter of the tape has a line across it, with a number just before" {
+  tab = launched()
+  expected = Outing(:cove, Design.starter())
+  number = (expected.voyage.ride?.last else 0) - 10
+  tab.type("Time", "{number}")
+  wait(300ms)
+  for (meters, is_marked) in [(3.0, true), (3.5, false), (4.0, true), (4.25, false)] {
+    has_line = [-0.5, 0.5].any(x => is_inked(beach_color(tab, expected, number, meters, Vector {
+      x,
+      y: 5.0,
+    })))
+
+    has_number = [-13.0, -12.0, -11.0, -10.0, -9.0, -8.0].any(
+      x => is_inked(beach_color(tab, expected, number, meters, Vector { x, y: 1.0 }))
+    )
+    expect (has_line, has_number) == (is_marked, is_marked)
+  }
+}
+
+test "the finish flag goes up at the end of the ride, once the board has got there" {
+  tab = launched()
+  expected = Outing(:cove, Design.starter())
+  ride = expected.voyage.ride else panic("there was no ride")
+  height = tab.bounding_box(css("#sea")).height
+  for (number, is_up) in [(ride.last - 1, false), (ride.last, true)] {
+    tab.type("Time", "{number}")
+    wait(300ms)
+    meters = F64(ride.centimeters) / 100.0
+    pole = beach_color(tab, expected, number, meters, Vector { y: -0.12 * height })
+    card = beach_color(tab, expected, number, meters, Vector { y: -0.19 * height - 8.5 })
+    expect (is_inked(pole), card == (0xff, 0xd9, 0x3b)) == (is_up, is_up)
+  }
+}
+
 fn newtons(tab: BrowserTab, row: Int) -> F64 {
   tab.texts(css(".readings b"))[row].cut(' ').0.to_float() else panic("that isn't a force")
 }

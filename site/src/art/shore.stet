@@ -87,8 +87,40 @@ fn draw_washing(brush: Brush, camera: Camera, post: Int, seconds: F64) {
   }
 }
 
+// Whether a flag that's this many pixels across says what's true of that place on the beach.
+spec fn is_true_flag(text: Str, x: F64, camera: Camera, outing: Outing, number: Int) -> Bool {
+  ride = outing.voyage.ride else return false
+  start = F64(outing.voyage.frames[ride.first].sighting.x) / 100.0
+  end = camera.to_pixels(Vector { x: start + F64(ride.centimeters) / 100.0 }).x
+  is_catch = text == "Caught!" and identical(x, camera.to_pixels(Vector { x: start }).x)
+  is_peg = any peg: Peg {
+    goal = meters_for(outing.beach, peg)
+    text == "Peg at {goal} m" and identical(x, camera.to_pixels(Vector { x: start + F64(goal) }).x)
+  }
+
+  distance = meters_text(ride.centimeters)
+  is_finish = if end > 0.0 {
+    text == distance and identical(x, end)
+  } else {
+    text == "← {distance}"
+  }
+
+  (number >= ride.first and (is_catch or is_peg)) or (number >= ride.last and is_finish)
+}
+
 // A tape measure unrolls along the sand from where the wave was caught, and a flag marks its end.
 pub fn draw_measure(brush: Brush, camera: Camera, outing: Outing, number: Int) {
+  claim before draw_flag(_, foot, text, _, _) { is_true_flag(text, foot.x, camera, outing, number) }
+  claim if outing.voyage.ride is some(ride) and number >= ride.last { draw_finish called }
+
+  // The tape starts where the wave was caught, and is as long as the ride so far.
+  claim before draw_tape(_, seen_by, from, length, _) {
+    outing.voyage.ride is some(ride)
+      and identical(seen_by, camera)
+      and identical(from, F64(outing.voyage.frames[ride.first].sighting.x) / 100.0)
+      and identical(length, F64(outing.centimeters_by(number)) / 100.0)
+  }
+
   ride = outing.voyage.ride else return
   if number < ride.first { return }
 
@@ -113,6 +145,8 @@ pub fn draw_measure(brush: Brush, camera: Camera, outing: Outing, number: Int) {
 
 // Once the board has drifted on past the flag, a sign points back to it.
 fn draw_finish(brush: Brush, foot: Vector, distance: Str) {
+  claim draw_flag called
+
   if foot.x > 0.0 {
     draw_flag(brush, foot, distance, sunny, 0.19)
   } else {
@@ -121,6 +155,13 @@ fn draw_finish(brush: Brush, foot: Vector, distance: Str) {
 }
 
 fn draw_tape(brush: Brush, camera: Camera, start: F64, meters: F64, level: F64) {
+  // A number stands just short of the place that's that many meters from the start.
+  claim before Brush.label(_, text, at, _, _) {
+    text.to_int() is some(count)
+      and count >= 1
+      and identical(at.x, camera.to_pixels(Vector { x: start + F64(count) }).x - 11.0)
+  }
+
   (left, right) = (across(camera, start), across(camera, start + meters))
   brush.shape(
     [
@@ -137,7 +178,8 @@ fn draw_tape(brush: Brush, camera: Camera, start: F64, meters: F64, level: F64) 
     if quarter <= 0 or x > right { continue }
     if quarter % 4 == 0 {
       brush.line([point(x, level - 9.0), point(x, level + 9.0)], ink, 1.5)
-      brush.label("{quarter / 4}", point(x - 11.0, level + 1.0), 12.0)
+      meter = quarter / 4
+      brush.label("{meter}", point(across(camera, start + F64(meter)) - 11.0, level + 1.0), 12.0)
     } else {
       brush.line([point(x, level - 9.0), point(x, level - 5.0)], ink, 1.0)
     }
@@ -146,6 +188,10 @@ fn draw_tape(brush: Brush, camera: Camera, start: F64, meters: F64, level: F64) 
 
 // `tallness` is a share of the picture's height.
 fn draw_flag(brush: Brush, foot: Vector, text: Str, color: Str, tallness: F64) {
+  claim Brush.label called
+  claim before Brush.label(_, words, _, _, _) { words == text }
+  claim before Brush.tag(_, _, at, _, _) { at.x == foot.x or foot.x.is_nan() }
+
   top = foot - point(0.0, brush.size.y * tallness)
   brush.line([foot, top], ink, 2.0)
   brush.tag(text, top, 14.0, color)
