@@ -1,3 +1,5 @@
+import ./samples { build }
+
 test "the distance grows only during the ride, and ends at the ride's length" {
   outing = Outing(:cove, Design.starter())
   ride = outing.voyage.ride else panic("there was no ride")
@@ -38,6 +40,26 @@ test "a pose between two frames is between their poses" {
   outing = Outing(:cove, Design.starter())
   (from, to) = (outing.frame(200).pose.middle.x, outing.frame(201).pose.middle.x)
   expect outing.pose(200.25).middle.x.is_near(0.75 * from + 0.25 * to, 1e-9)
+}
+
+test "only the ride that's scored is called riding, and a shorter hold isn't" {
+  var holds = 0
+  for beach in Beach.all {
+    outing = Outing(beach, Design.starter())
+    for number in 0..=outing.last_frame() {
+      said = outing.commentary(number)
+      is_scored = outing.voyage.ride is some(ride) and ride.first <= number <= ride.last
+      expect said.starts_with("Riding") == is_scored
+      if said.ends_with("has hold of it") { holds += 1 }
+    }
+  }
+
+  expect holds > 0
+}
+
+test "a board that goes down is said to be sinking" {
+  outing = Outing(:cove, build(0, [(:iron, :deck(4)), (:brick, :deck(3))]))
+  expect outing.commentary(outing.last_frame()) == "Sinking"
 }
 
 test "a wave that's missed is said to have rolled under" {

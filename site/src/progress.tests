@@ -28,6 +28,8 @@ test "a first try buries its nose, and taking the advice wins a peg" {
   expect tab.texts(css(".news span")) == ["New best", "1 peg won"] and pegs_won(tab) == 1
   expect tab.texts(css(".goals .won:has(svg)")) == ["Ride 15 m (won)"]
   expect tab.texts(css(".best")) == ["Best here: 35.1 m"]
+  expect tab.count(css("[aria-label='1 of 3 pegs']")) == 1
+  expect tab.count(css("[aria-label='0 of 3 pegs']")) == 4
 
   // The same ride again is no news.
   tab.click("Back to the basket")
@@ -48,6 +50,15 @@ test "a reload keeps the board, the beach and a ride that wasn't watched to its 
   expect tab.value("Nose bend") == "20" and tab.count(css(".best")) == 0
   expect tab.texts(css(".goals li"))
     == ["Ride 20 m", "Ride 55 m", "Ride 45 m without bending the nose up"]
+}
+
+test "a change that's undone and redone is still there after a reload" {
+  tab = open_tab("/")
+  tab.click("Strip it")
+  tab.click("Undo")
+  tab.click("Redo")
+  tab.reload()
+  expect tab.count(css(".aboard")) == 0 and tab.is_visible("Rubber duck")
 }
 
 test "the best board can be rebuilt" {

@@ -130,6 +130,35 @@ test "the finish flag goes up at the end of the ride, once the board has got the
   }
 }
 
+test "each peg has a flag at its distance, which turns green as the tape reaches it" {
+  code = "25~0~lively~jug.2.0~milk.17.0~duck.3.0~tea_tray.11.0~baking_sheet.14.0"
+  expected = Outing(:cove, board_code.decode(code) else panic("the code is wrong"))
+  tab = open_tab("/?beach=cove&board={code}")
+  tab.set_frame_rate(5)
+  card = Vector { y: -0.1 * tab.bounding_box(css("#sea")).height - 8.5 }
+  for meters in [15, 45] {
+    distances = List.filled_by(expected.last_frame(), number => expected.centimeters_by(number))
+    reached = distances.find_where(it => it >= meters * 100) else panic("it never got there")
+    for (number, color) in [(reached - 1, (0xff, 0xff, 0xff)), (reached, (0x8f, 0xdc, 0x7a))] {
+      tab.type("Time", "{number}")
+      wait(300ms)
+      expect beach_color(tab, expected, number, F64(meters), card) == color
+    }
+  }
+}
+
+test "the distance counts up with the ride, and stays whole once the result is known" {
+  tab = launched()
+  expected = Outing(:cove, Design.starter())
+  start = expected.frame(expected.voyage.ride?.first else 0).pose.middle.x
+  tab.type("Time", "240")
+  shown = tab.texts(css(".distance"))[0].cut(' ').0.to_float() else panic("that isn't a distance")
+  expect 1.0 < shown and (shown + 0.05).is_near(expected.frame(240).pose.middle.x - start, 0.06)
+  tab.click("Skip to the result")
+  tab.type("Time", "240")
+  expect tab.texts(css(".distance")) == ["5.7 m"]
+}
+
 fn newtons(tab: BrowserTab, row: Int) -> F64 {
   tab.texts(css(".readings b"))[row].cut(' ').0.to_float() else panic("that isn't a force")
 }
@@ -193,6 +222,25 @@ test "the readings and the charts show a steady ride's forces, and nothing that'
   expect tab.texts(css(".readings b"))[3] == "{-steady.pose.pitch.to_degrees().round()}° nose down"
 }
 
+test "the charts are shaded for just the ride, and then for the buried nose" {
+  tab = launched()
+  expected = Outing(:cove, Design.starter())
+  ride = expected.voyage.ride else panic("there was no ride")
+  tab.type("Time", "{expected.last_frame()}")
+  wait(300ms)
+  chart = css("#chart-drag")
+  width = tab.bounding_box(chart).width
+  shades = [ride.first - 4, ride.first + 4, ride.last - 4, ride.last + 4].map(number => {
+    color =
+      tab.color_at(chart, 8.0 + (width - 16.0) * F64(number) / F64(expected.last_frame()), 2.0)
+    (color.r, color.g, color.b)
+  })
+
+  yellow = (0xff, 0xf1, 0xb3)
+  pink = (0xff, 0xd9, 0xd2)
+  expect shades[0] != yellow and shades[1..] == [yellow, yellow, pink]
+}
+
 test "dragging along a chart moves the replay, until the button is let go" {
   tab = launched()
   chart = css("#chart-lift")
@@ -238,6 +286,29 @@ test "the picture has the board at its pitch, the iron where it has slid, and ea
   expect color_in_sea(tab, expected, 300, along) != (0x2f, 0x6f, 0xd6)
   iron_body = pose.place(Vector { x: -0.15 + pose.slide + 0.04, y: 0.06 })
   expect color_in_sea(tab, expected, 300, iron_body) == (0x6c, 0x5c, 0xe0)
+}
+
+test "the face that's lit runs from the crest to the foot, and only during the ride" {
+  tab = launched()
+
+  // A low window shows more of the sea.
+  tab.resize(1400, 600)
+  tab.click("Arrows")
+  expected = Outing(:cove, Design.starter())
+  first = expected.voyage.ride?.first else 0
+  for (number, ahead, is_lit) in [
+    (first - 1, 3.5, false),
+    (first, -0.6, false),
+    (first, 0.6, true),
+    (first, 3.5, true),
+    (first, 3.7, false),
+  ] {
+    tab.type("Time", "{number}")
+    sea = expected.sea(F64(number))
+    x = sea.waves[0].crest + ahead
+    color = color_in_sea(tab, expected, number, Vector { x, y: sea.surface(x).height + 0.015 })
+    expect (color == (0xff, 0xd9, 0x3b)) == is_lit
+  }
 }
 
 test "the pace is the board's speed over the wave's, in the frame that's showing" {

@@ -13,6 +13,10 @@ pub fn chart_point(size: Vector, gauge: Gauge, share_of_time: F64, value: F64) -
   margin + point(inner.x * share_of_time, inner.y * gauge.depth_of(value))
 }
 
+// Time runs to the right, and larger values are higher up.
+expect chart_point(Vector { x: 116.0, y: 86.0 }, :balance, 0.25, 10.0)
+  == Vector { x: 33.0, y: 23.0 }
+
 // How far through the voyage a place on the chart is.
 pub fn share_of_time_at(x: F64, width: F64) -> F64 { (x - margin.x) / (width - 2.0 * margin.x) }
 
@@ -54,7 +58,16 @@ fn Plot.shade(self, color: Str, seen: Int, passes: fn(Int) -> Bool) {
   }
 }
 
+// Whether a label gives this value, and is just above the height at which the chart plots it.
+spec fn Plot.is_label_for(self, value: F64, text: Str, y: F64) -> Bool {
+  text == "{value}{@gauge.unit}" and identical(y, @at(@last_frame, value).y - 6.0)
+}
+
 fn Plot.draw_scale(self) {
+  claim before Brush.label(_, text, place, _, _) {
+    @is_label_for(0.0, text, place.y) or @is_label_for(@gauge.mark, text, place.y)
+  }
+
   for (value, color) in [(0.0, "#1d334966"), (@gauge.mark, "#1d334922")] {
     @brush.line([@at(0, value), @at(@last_frame, value)], color, 1.0)
     @brush.label(
