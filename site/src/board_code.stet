@@ -30,7 +30,9 @@ pub fn decode(code: Str) -> Design? {
       return none
     }
 
-    design.tilt(item, try Tilt.of(try degrees.to_int()))
+    tilt = try Tilt.of(try degrees.to_int())
+    if tilt != 0 and not item.can_tilt() { return none }
+    design.tilt(item, tilt)
   }
 
   design

@@ -31,6 +31,7 @@ test "a code that cheats or is damaged is refused" {
     "0~20~lively~jug.-1.0",
     "0~20~lively~jug.1",
     "0~20~lively~dustpan.1.21",
+    "0~20~lively~jug.1.15",
   )
   expect decode(code) is none
 }

@@ -38,6 +38,7 @@ pub type Design {
   pub readonly fittings: Map<Item, Fitting> = Map(),
 }
   claim every item, fitting in @fittings { suits(item, fitting.spot) }
+  claim every item, fitting in @fittings { fitting.tilt == 0 or item.can_tilt() }
   // A strap holds one thing.
   // allow(slow-guard): there are only twelve items.
   claim every item, fitting in @fittings {

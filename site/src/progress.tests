@@ -107,6 +107,18 @@ test "two tabs add to one logbook, and each keeps its own board and beach" {
   expect first.texts(css(".best")) == ["Best here: 18.2 m"]
 }
 
+// Such a board would ride differently from its own link.
+test "a saved board with a tilted float is replaced by the starter" {
+  tab = open_blank_tab()
+  var design = Design()
+  design.attach(:dustpan, :deck(5))
+  design.tilt(:dustpan, 10)
+  name = each("saucepan", "jug")
+  tab.store(:local, "ironing-board.design", json.encode(design).replace("dustpan", name))
+  tab.visit("/")
+  expect tab.count(css(".aboard")) == if name == "saucepan" { 1 } else { 3 }
+}
+
 test "a saved board that breaks the rules is replaced by the starter" {
   tab = open_blank_tab()
   var design = Design()
