@@ -23,8 +23,18 @@ Ctrl+Z and Ctrl+Shift+Z undo and redo, Delete puts the selected thing back, Esca
 
 1. **Only submerged parts give buoyancy,** in proportion to how much of each is under.
 2. **Skimming lift depends on speed through the water,** and not on speed over the sand.
-3. **A ride counts only while the board keeps pace with one wave's face.** Its middle has to be between that wave's crest and its foot, with at least 80% of the wave's speed. It has to be within 60° of level, with its nose no more than 12 cm under. That's checked 60 times a second, and must hold for a second. Only the longest unbroken ride is measured, and it's shown rounded down.
-4. **Every attached thing comes from the basket, and is used once at most.** A strap holds one thing, and the iron goes only on the flat of the deck.
+3. **A ride counts only while the board keeps pace with one wave's face.** Its middle has to be between that wave's crest and its foot, and it needs at least 80% of the wave's speed, measured at the balance point of everything but the iron. A wave that has sunk below 5 cm has no face. The board has to be within 60° of level, with its nose no more than 12 cm under. That's checked 60 times a second, and must hold for a second. Only the longest unbroken ride is measured, and it's shown rounded down.
+4. **Every attached thing comes from the basket, and is used once at most.** A strap holds one thing, and the iron goes only on the flat of the deck. Only a tray or a scoop can be tilted.
+
+| Beach | Ride | Long ride | Dare |
+|-|-|-|-|
+| Laundry Cove | 15 m | 45 m | 35 m with all three weights aboard |
+| Suds Bay | 15 m | 42 m | 35 m without the jug or the softener |
+| The Washboard | 15 m | 42 m | 30 m with the legs open 25° or more |
+| The Mangle | 20 m | 55 m | 45 m without bending the nose up |
+| Long Rinse | 30 m | 65 m | 50 m with the whole basket aboard |
+
+A beach's best ride is kept with the board that rode it, and a tie leaves the earlier one.
 
 A voyage ends when the last wave has passed, or the board has been capsized, sunk or in the shallows for three seconds. If there was a ride, the replay stops three seconds after it.
 
@@ -32,15 +42,25 @@ The sea is a toy. It's seen from the side, so nothing rolls or turns, things on 
 
 ## What's proved, and what's only tested
 
-Proved, for every input:
+Each row's proofs hold for every input, unless it gives limits. The last column says where they stop.
 
-- A part that's clear of the water gets no buoyancy, lift or drag. Working out how far a part reaches and how deep it is, and how much buoyancy a wet one gets, is only tested.
-- A part that's carried along with the water gets no lift, and changing its speed and the current's by the same amount changes none of its forces. That lift grows with speed, and by how much, is only tested.
-- In every frame of the ride that's scored, the board's measurements meet rule 3 for one and the same wave, and the distance is from that ride's first frame to its last. The judge misses no ride in the frames that it's given, and picks the longest. Taking those measurements from the simulation is only tested.
-- Each of the twelve things is on the board once or in the basket once. No two share a strap, and each is on a strap that suits it. Attaching or removing one leaves the others alone. Which straps suit the iron, and that the simulation counts each thing's mass and volume once, are only tested.
-- Entering a ride in the logbook never shortens a best distance or takes away a peg, and adds just the pegs that the ride wins. The distances and dares that win them are only tested.
+| | Proved | Only tested |
+|-|-|-|
+| Buoyancy | A part that's clear of the water gets no buoyancy, lift or drag. A part's wet share is between none and all, and grows in proportion to its depth. Its buoyancy comes from the weight of that share of its volume, leans downhill, and never lifts more than its whole volume could. All but the first sentence allow for rounding, and cover parts from 1 mm to 5 m and up to 100 liters, on slopes of up to 10 in 1. | That real parts and waves are within those limits. How far a part reaches when it's neither along the surface nor on end. That the simulation gives each part the water at its own place, and adds up their forces. |
+| Lift | A part that's carried along with the water gets no lift. Two speeds through the water that are the same give the same forces, whatever the current. | That lift grows with speed, and by how much. That the simulation gives each part its own speed. |
+| The judge | In every frame of the ride that's scored, the measurements meet rule 3 for one and the same wave. The ride lasts a second or more, and the distance is from its first frame to its last. No ride in the replay is missed or is longer. A distance is written rounded down. | When a voyage ends, and so which frames there are to judge. |
+| What the judge is told | Each frame's place and nose depth are those of its pose, in that beach's sea at that frame's time, to the nearest centimeter, and it's upright just when that pose is. A face has the number, crest, foot and speed of a wave that's there and at least 5 cm high. The search for a face never overlooks such a wave when its crest is nearer than any other. | The shape of the surface, and that it slopes just where the face is. Where a pose puts the nose. That the judged speed is the one at which the frames move, and that a board on a face is always given it. |
+| The basket | Each of the twelve things is on the board once or in the basket once. No two share a strap, the iron is on the flat of the deck, and only a tray or a scoop is tilted. A free strap that suits a thing is never refused. Attaching or removing one leaves the others alone, and tilting one moves nothing. The craft has one part for each, with that thing's mass and volume. | Where those parts are, their shapes, and the craft's totals. |
+| Pegs | A peg is won just by a ride that covers its distance, on a board that's as its dare asks. | That the distances and the dares' words are those in the table above, and that all fifteen can be won. |
+| The logbook | Entering a ride never shortens a best distance or takes away a peg, and adds just the pegs that the ride wins. A best distance keeps the board that rode it. Only a launch enters anything, and that's the beach, the board and the distance of an outing that was simulated. Opening a link enters nothing, and doesn't edit or save your board. | That a launch is entered and saved at all. That a friend's board wins nothing when it's moved to another beach. "Rebuild that board". |
+| The beach | The tape starts at the catch, and is given the length of the ride so far. Each number on it stands at that many meters. Each flag names the catch, a peg's distance or the ride's length, and stands at that place, except for the sign that points back to the finish. The finish is flagged once the ride is over, and never before. | Turning meters into pixels. That the tape, its numbers and the pegs' flags appear, and the flags' colors. |
+| The charts | A number on a chart's scale is just above the height at which that value is plotted. | The lines, the shading and the readings. |
 
-The rest is only tested. That includes the shape of the waves, the motion of the board and the iron, the advice, links and saving, and that all fifteen pegs can be won. Page tests drag, interrupt and undo, and read back the figures and sample pixels of the board, the tape, the arrows and the charts. No test reads the words and numbers that are painted on a canvas.
+The proofs about a canvas stop at `Brush.label`, which hands the words to the browser. Page tests see that there's ink where the tape's numbers should be, but no test reads painted words. The proofs about what the page does also assume Stet's experimental model of a page.
+
+A board that's read from the browser's storage is checked against rule 4 at run time, and the starter takes the place of one that breaks it. A saved logbook's distances and pegs are taken on trust.
+
+The rest is only tested. That includes the motion of the board and the iron, the bath, the advice, the commentary, links and saving. Page tests drag, interrupt and undo, and read back the figures and sample pixels of the board, the lit face, the tape, the flags, the arrows and the charts.
 
 ## The code
 
