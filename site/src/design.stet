@@ -111,6 +111,10 @@ pub fn Design.in_basket(self) -> List<Item> { Item.all.filter(item => not @has(i
 // Nothing is ever lost or doubled: each item is either on the board once or in the basket once.
 pub proof fn each_item_is_in_one_place(design: Design, item: Item) {
   claim design.attached().count(it => it == item) + design.in_basket().count(it => it == item) == 1
+
+  prove Item.all.count(it => it == item) == 1
+  prove design.attached().count(it => it == item) == if design.has(item) { 1 } else { 0 }
+  prove design.in_basket().count(it => it == item) == if design.has(item) { 0 } else { 1 }
 }
 
 // Straps an item on, or moves it if it's on already. Returns false if there's no room there.
