@@ -1,5 +1,6 @@
 import ./bath { Bath }
 import ./beaches { Beach }
+import ./board_code
 import ./craft { Craft }
 import ./design { Design }
 import ./samples { build }
@@ -18,6 +19,16 @@ test "each way of failing is named" {
   expect at_cove(build(30, [(:jug, :belly(7))], legs: 40)) == :tail_heavy
   expect at_cove(build(35, [(:milk, :belly(1)), (:tea_tray, :deck(2))])) == :draggy
   expect at_cove(build(15, [(:jug, :belly(4))])) == :dropped
+}
+
+test "a board that topples in the bath but stays upright at sea isn't said to have toppled" {
+  code = "18~36~slack~jug.17.0~milk.8.0~tea_tray.7.8~saucepan.15.-8~brick.2.0"
+  craft = Craft(board_code.decode(code) else panic("the code is wrong"))
+  surf = Beach.rinse.surf()
+  voyage = Voyage(craft, surf)
+  expect Bath(craft).flotation == :capsizes
+  expect voyage.frames.all(frame => frame.sighting.is_upright)
+  expect verdict(voyage, :capsizes, surf.shore) == :tail_heavy
 }
 
 test "a slick board rides all the way in" {
