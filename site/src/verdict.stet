@@ -18,7 +18,18 @@ pub table Verdict | headline: Str                    | advice: Str {
   ashore          | "It rode all the way in"         | "There's no more sea than that. Try it at another beach."
 }
 
+// Whether these frames show the capsize or the dive that a verdict blames, if it blames one.
+spec fn is_shown(blamed: Verdict, frames: [Frame]) -> Bool {
+  match blamed {
+    :toppled | :flipped => any frame in frames { not frame.sighting.is_upright }
+    :buried => any frame in frames { frame.sighting.nose_depth > 12 }
+    else => true
+  }
+}
+
 pub fn verdict(voyage: Voyage, flotation: Flotation, shore: F64) -> Verdict {
+  claim is_shown(result, voyage.frames)
+
   if voyage.ride is some(ride) { return how_ride_ended(voyage.frames, ride, shore) }
   match flotation {
     :sinks => :sank
