@@ -33,8 +33,9 @@ pub fn verdict(voyage: Voyage, flotation: Flotation, shore: F64) -> Verdict {
   if voyage.ride is some(ride) { return how_ride_ended(voyage.frames, ride, shore) }
   match flotation {
     :sinks => :sank
-    :capsizes => :toppled
-    :floats => why_no_ride(voyage.frames)
+    // The waves may hold up a board that would topple in calm water.
+    :capsizes if voyage.frames.any(frame => not frame.sighting.is_upright) => :toppled
+    else => why_no_ride(voyage.frames)
   }
 }
 
