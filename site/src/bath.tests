@@ -27,3 +27,10 @@ test "too much weight sinks it, and weight at one end stands it up" {
   expect bathe([(:iron, :deck(4)), (:brick, :deck(3))]).flotation == :sinks
   expect bathe([(:iron, :deck(0)), (:brick, :belly(0)), (:jug, :deck(8))]).flotation == :capsizes
 }
+
+test "a board that takes its time to turn over isn't said to float" {
+  var design = Design()
+  design.legs = 12
+  design.attach(:milk, :front_foot)
+  expect Bath(Craft(design)).summary() == "Topples over"
+}
