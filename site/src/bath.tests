@@ -1,5 +1,8 @@
 import ./basket { Item }
 import ./design { Design, Spot }
+import ./motion { Motion, steps_a_second }
+import ./samples { Plan, build }
+import ./sea { Sea }
 
 fn bathe(fittings: [(Item, Spot)]) -> Bath {
   var design = Design()
@@ -33,4 +36,40 @@ test "a board that takes its time to turn over isn't said to float" {
   design.legs = 12
   design.attach(:milk, :front_foot)
   expect Bath(Craft(design)).summary() == "Topples over"
+}
+
+// Lets go of a craft in calm water, and moves it as a voyage would.
+fn after_floating(craft: Craft, start: Pose, seconds: Int) -> Pose {
+  var motion = Motion {
+    position: start.place(craft.hull_center),
+    pitch: start.pitch,
+    slide: start.slide,
+  }
+
+  for _ in 0..seconds * steps_a_second { _ = motion.step(craft, Sea.calm()) }
+  motion.pose(craft)
+}
+
+test "a board that's put in calm water as the bath shows it stays that way" (plan: Plan) {
+  set_time_limit(2m)
+  craft = Craft(plan.design())
+  bath = Bath(craft)
+  held_under = Motion { position: Vector { y: -1.0 } }.water_forces(craft, Sea.calm())
+  expect (bath.flotation == :sinks) == (held_under.buoyancy.y < craft.kilograms() * 9.8)
+  if bath.flotation == :sinks { return }
+
+  later = after_floating(craft, bath.pose, 5)
+  expect (later.pitch - bath.pose.pitch).to_degrees().abs() < 0.1
+  expect later.middle.y.is_near(bath.pose.middle.y, 0.001)
+  expect later.slide.is_near(bath.pose.slide, 0.001)
+  expect (bath.flotation == :floats) == (later.degrees().abs() < 60.0)
+}
+
+// A board that's balanced on end would stay there too, and many could rest either way up.
+test "the bath shows the rest that a board comes to from level" {
+  set_time_limit(2m)
+  spot = each(Spot.deck(0), Spot.deck(8), Spot.belly(3), Spot.back_foot, Spot.front_foot)
+  craft = Craft(build(20, [(each(Item.jug, Item.milk), spot), (:iron, :deck(4))], legs: 12))
+  rest = after_floating(craft, Pose {}, 90)
+  expect (rest.pitch - Bath(craft).pose.pitch).to_degrees().abs() < 1.0
 }
