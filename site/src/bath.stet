@@ -1,37 +1,28 @@
-// The bath test, which shows how a craft lies in calm water before it's risked at sea.
-import ./craft { Craft }
-import ./motion { Motion, Pose, steps_a_second }
-import ./sea { Sea }
+// The bath test, which shows how a craft lies in calm water before it's risked at sea. It looks for
+// the pose in which the forces cancel, since some crafts would take minutes to drift there.
+import ./craft { Craft, Slider }
+import ./forces { Part, gravity, water_forces }
+import ./motion { Pose, bump }
+import ./sea { Water }
 import ./vector { Vector }
 
-const settling_seconds = 4
+// Neither a floating craft's middle nor its iron is ever this many meters from where it started.
+const farthest = 2.0
 
-// Stilling the craft a little at each step settles it sooner, and in the same place.
-const stilling = 0.997
+// This many halvings find either of them to within a tenth of a micron.
+const halvings = 25
 
 pub type Flotation = floats | capsizes | sinks
 
 pub data Bath { pose: Pose, flotation: Flotation }
 
 pub fn Bath.new(craft: Craft) -> Bath {
-  calm = Sea.calm()
-  var motion = Motion(craft)
-  for _ in 0..settling_seconds * steps_a_second {
-    _ = motion.step(craft, calm)
-    motion.velocity *= stilling
-    motion.spin *= stilling
+  if craft.liters() < craft.kilograms() {
+    return Bath { pose: Pose { middle: Vector { y: -farthest } }, flotation: :sinks }
   }
 
-  flotation: Flotation = if craft.liters() < craft.kilograms() {
-    :sinks
-  } else if motion.pitch.cos() < 0.5 {
-    :capsizes
-  } else {
-    :floats
-  }
-
-  pose = motion.pose(craft)
-  Bath { pose: Pose { ..pose, middle: Vector { y: pose.middle.y } }, flotation }
+  pose = afloat(craft, resting_pitch(craft))
+  Bath { pose, flotation: if pose.pitch.cos() < 0.5 { :capsizes } else { :floats } }
 }
 
 pub fn Bath.summary(self) -> Text {
@@ -40,4 +31,73 @@ pub fn Bath.summary(self) -> Text {
     :capsizes => "Topples over"
     :sinks => "Sinks"
   }
+}
+
+// From level, a craft turns the way that it's pushed until it's first pushed back.
+fn resting_pitch(craft: Craft) -> F64 {
+  degree = (1.0).to_radians()
+  step = if torque_at(craft, 0.0) > 0.0 { degree } else { -degree }
+  for count in 1..=360 {
+    (from, to) = (F64(count - 1) * step, F64(count) * step)
+    if torque_at(craft, to) * step <= 0.0 {
+      return balance(min(from, to), max(from, to), pitch => torque_at(craft, pitch))
+    }
+  }
+
+  panic("calm water keeps a craft turning")
+}
+
+fn torque_at(craft: Craft, pitch: F64) -> F64 { load(craft, afloat(craft, pitch)).torque }
+
+// The pose in which a craft that's held at this pitch neither rises nor sinks.
+fn afloat(craft: Craft, pitch: F64) -> Pose {
+  height = balance(-farthest, farthest, y => load(craft, held(craft, y, pitch)).lift)
+  held(craft, height, pitch)
+}
+
+// The pose of a craft that's held still, once its iron has stopped sliding.
+fn held(craft: Craft, height: F64, pitch: F64) -> Pose {
+  pose = Pose { middle: Vector { y: height }, pitch }
+  slider = craft.slider else return pose
+  heading = Vector.at_angle(pitch)
+  slide = balance(-farthest, farthest, it => {
+    along_rail = load_on(slider.iron, it, height, heading).lift * heading.y
+    along_rail - slider.stiffness * it + bump(slider, it)
+  })
+
+  Pose { ..pose, slide }
+}
+
+// Buoyancy less weight, and how that turns the craft about the middle of the board.
+data Load { lift: F64 = 0.0, torque: F64 = 0.0 }
+Load is vector
+
+fn load(craft: Craft, pose: Pose) -> Load {
+  heading = Vector.at_angle(pose.pitch)
+  var total = Load {}
+  for part in craft.hull { total += load_on(part, 0.0, pose.middle.y, heading) }
+  if craft.slider is some(slider) {
+    total += load_on(slider.iron, pose.slide, pose.middle.y, heading)
+  }
+
+  total
+}
+
+fn load_on(part: Part, slide: F64, height: F64, heading: Vector) -> Load {
+  arm = (part.center + Vector { x: slide }).turned(heading)
+  water =
+    water_forces(part, part.heading.turned(heading), Vector {}, Water { depth: -height - arm.y })
+  lift = water.buoyancy.y - part.kilograms * gravity
+  Load { lift, torque: arm.x * lift }
+}
+
+// Where something comes to rest between two limits, if a positive push moves it toward `high`.
+fn balance(low: F64, high: F64, push: fn(F64) -> F64) -> F64 {
+  var below = low, above = high
+  for _ in 0..halvings {
+    middle = (below + above) / 2.0
+    if push(middle) > 0.0 { below = middle } else { above = middle }
+  }
+
+  (below + above) / 2.0
 }

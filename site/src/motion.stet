@@ -129,6 +129,6 @@ fn Motion.step_iron(
 }
 
 // Each end of the rail has a rubber bumper.
-fn bump(slider: Slider, slide: F64) -> F64 {
+pub fn bump(slider: Slider, slide: F64) -> F64 {
   (slide.clamp(slider.back_stop, slider.front_stop) - slide) * 20_000.0
 }
