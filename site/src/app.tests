@@ -234,6 +234,25 @@ test "the bath draws the heavy end lower" {
   )
 }
 
+test "the bath draws a board that hangs from a float with that float in the water" {
+  tab = open_tab("/")
+  tab.click("Strip it")
+  tab.click("Detergent jug")
+  tab.type("Place", "On top, at the nose")
+  tab.click("Doorstop brick")
+  tab.type("Place", "On top, at the tail")
+  wait(50ms)
+
+  // The jug has to be half under to hold the rest up, so it's the jug that breaks the surface.
+  box = tab.bounding_box(css("#bath"))
+  above_surface = box.height / 2.0 - 0.11 * min(box.width / 1.9, box.height / 0.72)
+  row = List.filled_by(80, i => {
+    tab.color_at(css("#bath"), box.width / 2.0 - 60.0 + F64(i) * 1.5, above_surface)
+  })
+
+  expect row.any(color => (color.r, color.g, color.b) == (0xff, 0x8a, 0x3d))
+}
+
 test "one sweep of a slider is one step to undo" {
   tab = open_tab("/")
   for x in [60.0, 120.0] {
