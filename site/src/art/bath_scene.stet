@@ -9,6 +9,11 @@ import ../motion { Pose }
 const lowest_middle = -0.25
 
 pub fn draw_bath(brush: Brush, design: Design, pose: Pose, seconds: F64) {
+  // The board is drawn at the very height and pitch that the bath test found.
+  claim any Brush.placed(_, origin, angle, _) returned _ {
+    identical((origin.y, angle), (pose.middle.y, pose.pitch))
+  }
+
   camera = Camera.fitting(point(0.0, -0.08), point(1.9, 0.72), brush.size)
   brush.box(0.0, 0.0, brush.size.x, brush.size.y, "#eef6f8")
   for tile in 0..40 {
