@@ -217,24 +217,7 @@ test "clicking about at random never breaks the page" {
   tab.run_random_steps(60)
 }
 
-test "the bath draws the heavy end lower" {
-  tab = open_tab("/")
-  tab.click("Strip it")
-  tab.click("Detergent jug")
-  tab.type("Place", "On top, at the nose")
-  tab.click("Doorstop brick")
-  tab.type("Place", "On top, at the tail")
-  wait(50ms)
-
-  // The board hangs from the jug, so the jug or a stripe is at the top of the picture, and dry.
-  middle = tab.bounding_box(css("#bath")).width / 2.0
-  top_row = List.filled_by(20, i => tab.color_at(css("#bath"), middle - 20.0 + F64(i) * 2.0, 4.0))
-  expect top_row.any(
-    color => (color.r, color.g, color.b) is (0xff, 0x7d, 0x6b) | (0xff, 0x8a, 0x3d)
-  )
-}
-
-test "the bath draws a board that hangs from a float with that float in the water" {
+test "the bath draws the heavy end lower, and the float that it hangs from in the water" {
   tab = open_tab("/")
   tab.click("Strip it")
   tab.click("Detergent jug")

@@ -12,13 +12,16 @@ const farthest = 2.0
 // This many halvings find either of them to within a tenth of a micron.
 const halvings = 25
 
+// A board that sinks is shown resting here, since a bath is shallower than the sea.
+const sunken_height = -0.25
+
 pub type Flotation = floats | capsizes | sinks
 
 pub data Bath { pose: Pose, flotation: Flotation }
 
 pub fn Bath.new(craft: Craft) -> Bath {
   if craft.liters() < craft.kilograms() {
-    return Bath { pose: Pose { middle: Vector { y: -farthest } }, flotation: :sinks }
+    return Bath { pose: Pose { middle: Vector { y: sunken_height } }, flotation: :sinks }
   }
 
   pose = afloat(craft, resting_pitch(craft))

@@ -5,9 +5,6 @@ import ../camera { Camera }
 import ../design { Design }
 import ../motion { Pose }
 
-// A board that sinks is drawn resting here, since a bath is shallower than the sea.
-const lowest_middle = -0.25
-
 pub fn draw_bath(brush: Brush, design: Design, pose: Pose, seconds: F64) {
   // The board is drawn at the very height and pitch that the bath test found.
   claim any Brush.placed(_, origin, angle, _) returned _ {
@@ -23,8 +20,7 @@ pub fn draw_bath(brush: Brush, design: Design, pose: Pose, seconds: F64) {
   }
 
   brush.through(camera, () => {
-    middle = point(0.0, max(pose.middle.y, lowest_middle))
-    brush.placed(middle, pose.pitch, () => draw_board(brush, design, pose.slide))
+    brush.placed(pose.middle, pose.pitch, () => draw_board(brush, design, pose.slide))
     brush.box(camera.left(), -2.0, camera.right() - camera.left(), 2.0, "#35b6dc77")
     brush.line([point(camera.left(), 0.0), point(camera.right(), 0.0)], "#1787b0", 0.008)
     draw_suds(brush, camera, seconds)
