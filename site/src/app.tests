@@ -154,6 +154,16 @@ test "a drag that's interrupted changes nothing" {
   expect aboard(tab) == starter_items and tab.is_disabled("Undo")
 }
 
+test "a finger can drag a thing out of the basket" {
+  tab = open_tab("/")
+  tab.resize(390, 800)
+  strap = bench_pixel(tab, 0.15, 0.09)
+  tab.finger_down("Rubber duck", 20.0, 20.0)
+  tab.finger_move(css("#bench"), strap.x, strap.y)
+  tab.finger_up()
+  expect aboard(tab).has("Rubber duck") and tab.value("Place") == "On top, 15 cm forward"
+}
+
 test "a second finger doesn't disturb a drag" {
   tab = open_tab("/")
   (jug, nose, foot) =
