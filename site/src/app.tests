@@ -1,5 +1,6 @@
 import test_tabs { BrowserTab, css, open_tab, wait }
 import ./bench { bench_camera }
+import ./gauges { Gauge }
 import ./vector { Vector }
 
 with test_tabs
@@ -162,6 +163,55 @@ test "a finger can drag a thing out of the basket" {
   tab.finger_move(css("#bench"), strap.x, strap.y)
   tab.finger_up()
   expect aboard(tab).has("Rubber duck") and tab.value("Place") == "On top, 15 cm forward"
+}
+
+// Makes every kind of drag that the page offers on a phone, and returns the screen after each.
+fn drag_everything(is_finger: Bool) -> List<Text> {
+  tab = open_tab("/", browser: if is_finger { "finger" } else { "mouse" })
+  tab.resize(390, 800)
+  tab.set_frame_rate(5)
+  var screens = List<Text>()
+  for label in tab.texts(css(".basket button:not(.aboard)")) {
+    strap = bench_pixel(tab, -0.6 + 0.15 * F64(screens.size), 0.09)
+    screens.push(slide(tab, is_finger, label, Vector { x: 20.0, y: 20.0 }, css("#bench"), strap))
+  }
+
+  // These are the two handles and the jug.
+  for (x, y) in [(0.84, 0.0), (-0.89, -0.34), (-0.35, -0.1)] {
+    (from, to) = (bench_pixel(tab, x, y), bench_pixel(tab, x, -0.5))
+    screens.push(slide(tab, is_finger, css("#bench"), from, css("#bench"), to))
+  }
+
+  tab.click("Put it in the sea")
+  for i, gauge in Gauge.all {
+    chart = css("#chart-{gauge.name}")
+    (from, to) = (Vector { x: 20.0, y: 20.0 }, Vector { x: 100.0 + 50.0 * F64(i), y: 20.0 })
+    screens.push(slide(tab, is_finger, chart, from, chart, to))
+  }
+
+  screens
+}
+
+fn slide(tab: BrowserTab, is_finger: Bool, start: Str, from: Vector, end: Str, to: Vector) -> Text {
+  if is_finger {
+    tab.finger_down(start, from.x, from.y)
+    tab.finger_move(end, to.x, to.y)
+    tab.finger_up()
+  } else {
+    tab.point_at(start, from.x, from.y)
+    tab.pointer_down()
+    tab.point_at(end, to.x, to.y)
+    tab.pointer_up()
+  }
+
+  tab.screen()
+}
+
+test "every drag does the same with a finger as with a mouse" {
+  set_time_limit(2m)
+  screens = drag_everything(is_finger: false)
+  expect Set.of(screens).size == 15
+  for i, screen in drag_everything(is_finger: true) { expect screen == screens[i] }
 }
 
 test "a second finger doesn't disturb a drag" {
