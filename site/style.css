@@ -101,6 +101,8 @@ canvas { display: block }
   user-select: none;
 }
 
+/* A swipe on a thing that's aboard still scrolls the page, since as a drag it would take that thing off. */
+.basket button:not(.aboard) { touch-action: none }
 .basket button.aboard { background: #ecd3a4; box-shadow: inset 0 2px 3px #8c5f2a88; cursor: pointer }
 .basket button.aboard canvas { opacity: 0.3; filter: grayscale(1) }
 .basket button[aria-pressed="true"] { background: var(--sunny) }

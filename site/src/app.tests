@@ -214,6 +214,15 @@ test "every drag does the same with a finger as with a mouse" {
   for i, screen in drag_everything(is_finger: true) { expect screen == screens[i] }
 }
 
+test "a swipe that begins on the basket takes nothing off the board" {
+  tab = open_tab("/")
+  tab.resize(390, 800)
+  tab.finger_down("Sliding iron, on the board", 20.0, 20.0)
+  tab.finger_move("Sliding iron, on the board", 20.0, -60.0)
+  tab.finger_up()
+  expect aboard(tab) == starter_items
+}
+
 test "a second finger doesn't disturb a drag" {
   tab = open_tab("/")
   (jug, nose, foot) =
