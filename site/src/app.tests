@@ -125,6 +125,16 @@ test "a drag that misses the board attaches nothing, and one off the board puts 
   expect aboard(tab).has("Rubber duck")
 }
 
+test "a thing that's dropped in the basket isn't caught by a foot just above it" {
+  tab = open_tab("/")
+  tab.type("Legs open", "40")
+  point_on_bench(tab, -0.35, -0.1)
+  tab.pointer_down()
+  tab.point_at("Dustpan", 34.0, 20.0)
+  tab.pointer_up()
+  expect aboard(tab) == ["Lemonade bottle", "Sliding iron"]
+}
+
 test "bending the nose by its handle is one step to undo" {
   tab = open_tab("/")
   point_on_bench(tab, 0.84, 0.0)
