@@ -135,6 +135,30 @@ test "a thing that's dropped in the basket isn't caught by a foot just above it"
   expect aboard(tab) == ["Lemonade bottle", "Sliding iron"]
 }
 
+test "a thing that's carried anywhere outside the picture is off the board" {
+  set_time_limit(2m)
+  tab = open_tab("/")
+  tab.resize(each(1280, 390), 800)
+  tab.type("Nose bend", "45")
+  tab.type("Legs open", "40")
+  tab.scroll_by(css("h1"), 0.0, -2000.0)
+  box = tab.bounding_box(css("#bench"))
+  point_on_bench(tab, -0.35, -0.1)
+  tab.pointer_down()
+  for eighths in 0..=8 {
+    (x, y) = (box.width * F64(eighths) / 8.0, box.height * F64(eighths) / 8.0)
+    for (across, down) in [(x, -2.0), (x, box.height + 2.0), (-2.0, y), (box.width + 2.0, y)] {
+      tab.point_at(css("#bench"), across, down)
+      expect not aboard(tab).has("Detergent jug")
+    }
+  }
+
+  // A foot can still be reached from inside.
+  point_on_bench(tab, 0.245, -0.74)
+  tab.pointer_up()
+  expect tab.value("Place") == "On the front foot"
+}
+
 test "bending the nose by its handle is one step to undo" {
   tab = open_tab("/")
   point_on_bench(tab, 0.84, 0.0)
