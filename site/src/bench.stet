@@ -48,8 +48,8 @@ pub fn grip_at(design: Design, point: Vector) -> Grip? {
 }
 
 // The design that results from letting go at this point. An item that's dropped away from the
-// board goes back to the basket.
-pub fn dragged(take design: Design, grip: Grip, point: Vector) -> Design {
+// board, or outside the picture, goes back to the basket.
+pub fn dragged(take design: Design, grip: Grip, point: Vector, is_outside: Bool = false) -> Design {
   match grip {
     :nose => {
       angle = point.y.atan2(max(point.x - hinge_x, 0.05))
@@ -59,6 +59,7 @@ pub fn dragged(take design: Design, grip: Grip, point: Vector) -> Design {
       angle = ((-point.y - board_thickness) / leg_length).clamp(0.0, 1.0).asin()
       design.legs = Spread(angle.to_degrees().round().to_int_clamped(0, most_spread))
     }
+    :item(item) if is_outside => design.detach(item)
     :item(item) => match nearest_spot(design, item, point) {
       some(spot) if (marker_of(design, spot) - point).length() <= snap_distance =>
         design.attach(item, spot)

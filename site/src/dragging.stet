@@ -11,7 +11,14 @@ const click_slop = 5.0
 
 // `start` and `at` are in pixels from the window's corner. `target` is the same place as `at` on
 // the bench, and is none until the pointer has moved.
-data Drag { grip: Grip, pointer: Int, start: Vector, at: Vector, target: Vector? = none }
+data Drag {
+  grip: Grip,
+  pointer: Int,
+  start: Vector,
+  at: Vector,
+  target: Vector? = none,
+  is_outside: Bool = false,
+}
 
 var drag: Drag? = none
 var has_dragged = false
@@ -20,7 +27,8 @@ pub var is_over_grip = false
 
 // The design as it would be if the drag ended now.
 pub live preview = match @drag {
-  some(Drag { grip, target: some(point), .. }) => dragged(workshop.design, grip, point)
+  some(Drag { grip, target: some(point), is_outside, .. }) =>
+    dragged(workshop.design, grip, point, is_outside: is_outside)
   else => workshop.design
 }
 
@@ -44,6 +52,11 @@ fn on_bench(event: PointerEvent) -> Vector? {
   box = try page.rect("#bench")
   camera = bench_camera(Vector { x: box.width, y: box.height })
   camera.to_meters(in_window(event) - Vector { x: box.x, y: box.y })
+}
+
+fn is_outside_bench(at: Vector) -> Bool {
+  box = page.rect("#bench") else return true
+  not (0.0 <= at.x - box.x <= box.width and 0.0 <= at.y - box.y <= box.height)
 }
 
 pub fn begin(grip: Grip, event: PointerEvent) {
@@ -81,7 +94,7 @@ pub fn move(event: PointerEvent) {
   }
 
   @has_dragged = true
-  @drag = Drag { ..held, at, target: point }
+  @drag = Drag { ..held, at, target: point, is_outside: is_outside_bench(at) }
 }
 
 pub fn release(event: PointerEvent) {
