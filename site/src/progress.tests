@@ -107,6 +107,17 @@ test "two tabs add to one logbook, and each keeps its own board and beach" {
   expect first.texts(css(".best")) == ["Best here: 18.2 m"]
 }
 
+test "trying a friend's board in another tab doesn't take the place of the one being built" {
+  own = open_tab("/")
+  own.click("Tea tray")
+  other = open_tab("/?beach=cove&board=5~5~lively~duck.1.0")
+  other.click("Tinker with this one instead")
+  other.close()
+  own.reload()
+  expect own.texts(css(".aboard"))
+    == ["Detergent jug", "Lemonade bottle", "Tea tray", "Sliding iron"]
+}
+
 // Such a board would ride differently from its own link.
 test "a saved board with a tilted float is replaced by the starter" {
   tab = open_blank_tab()
