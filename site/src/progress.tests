@@ -118,6 +118,36 @@ test "trying a friend's board in another tab doesn't take the place of the one b
     == ["Detergent jug", "Lemonade bottle", "Tea tray", "Sliding iron"]
 }
 
+fn board_and_beach(tab: BrowserTab) -> List<Text> {
+  tab.texts(css(".aboard, .slider output, [role=tab][aria-selected=true]"))
+}
+
+test "however a tab's board and beach were chosen, no other tab changes what it reloads" {
+  set_time_limit(2m)
+  (first, second, idle) = (open_tab("/"), open_tab("/"), open_tab("/"))
+  visit_beach(first, "Suds Bay")
+  buttons = each(
+    "Rubber duck",
+    "Strip it,Undo",
+    "Strip it,Undo,Redo",
+    "Put it in the sea,Back to the basket,Strip it,Rebuild that board",
+  )
+  for button in buttons.split(',') { first.click(button) }
+
+  second.type("Nose bend", "7")
+  visit_beach(second, "The Mangle")
+  for tab in [first, second] {
+    before = board_and_beach(tab)
+    tab.reload()
+    expect board_and_beach(tab) == before
+  }
+
+  // A tab that has chosen nothing gets what was chosen last.
+  idle.reload()
+  expect board_and_beach(idle) == board_and_beach(second)
+  expect board_and_beach(open_tab("/")) == board_and_beach(second)
+}
+
 // Such a board would ride differently from its own link.
 test "a saved board with a tilted float is replaced by the starter" {
   tab = open_blank_tab()
