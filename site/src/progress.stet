@@ -7,22 +7,33 @@ import ./outing { Outing }
 
 live saved_logbook = storage.slot("ironing-board.logbook", Logbook())
 
-// Each tab keeps its own board and beach while it's open, and the last to change them is saved.
+// A new tab starts with the board and the beach that were last changed in any tab.
 live saved_design = storage.slot("ironing-board.design", Design.starter())
 live saved_beach = storage.slot("ironing-board.beach", Beach.cove)
 
+// Once a tab has changed either, it keeps its own through a reload.
+live tab_design =
+  storage.slot("ironing-board.tab.design", Design(), area: :session, shows_notice: false)
+
+live tab_beach =
+  storage.slot("ironing-board.tab.beach", Beach.cove, area: :session, shows_notice: false)
+
 pub live logbook = @saved_logbook.value
 
-pub var beach = @saved_beach.value
+pub var beach = @tab_beach.found else @saved_beach.value
 
 pub fn choose_beach(chosen: Beach) {
   @beach = chosen
   @saved_beach.set(chosen)
+  @tab_beach.set(chosen)
 }
 
-pub fn last_design() -> Design { @saved_design.value }
+pub fn last_design() -> Design { @tab_design.found else @saved_design.value }
 
-pub fn save_design(design: Design) { @saved_design.set(design) }
+pub fn save_design(design: Design) {
+  @saved_design.set(design)
+  @tab_design.set(design)
+}
 
 pub fn record(outing: Outing) {
   (place, design, centimeters) = (outing.beach, outing.design, outing.voyage.centimeters())

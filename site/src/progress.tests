@@ -125,7 +125,7 @@ fn board_and_beach(tab: BrowserTab) -> List<Text> {
 test "however a tab's board and beach were chosen, no other tab changes what it reloads" {
   set_time_limit(2m)
   (first, second, idle) = (open_tab("/"), open_tab("/"), open_tab("/"))
-  visit_beach(first, "Suds Bay")
+  visit_beach(first, "Long Rinse")
   buttons = each(
     "Rubber duck",
     "Strip it,Undo",
