@@ -253,6 +253,13 @@ test "dragging along a chart moves the replay, until the button is let go" {
   expect seconds(tab).is_near(Outing(:cove, Design.starter()).voyage.seconds() / 2.0, 0.1)
 }
 
+test "opening a chart's menu doesn't move the replay" {
+  tab = launched()
+  tab.type("Time", "60")
+  tab.right_click(css("#chart-lift"))
+  expect seconds(tab) == 1.0
+}
+
 fn color_in_sea(tab: BrowserTab, expected: Outing, frame: Int, point: Vector) -> (Int, Int, Int) {
   wait(300ms)
   box = tab.bounding_box(css("#sea"))
