@@ -313,6 +313,26 @@ test "the keys put an item back and undo that, but don't change the board while 
   expect aboard(tab).size == 2
 }
 
+test "a right click changes nothing on anything that can be dragged" {
+  tab = open_tab("/")
+  tab.set_frame_rate(5)
+  tab.click("Sliding iron, on the board")
+  point_on_bench(tab, 0.0, 0.085)
+  expect_no_change_by_right_click(tab, css("#bench"))
+  expect_no_change_by_right_click(tab, "Rubber duck")
+  tab.click("Put it in the sea")
+  tab.click("Pause")
+  for gauge in Gauge.all {
+    expect_no_change_by_right_click(tab, css("#chart-{gauge.name}"))
+  }
+}
+
+fn expect_no_change_by_right_click(tab: BrowserTab, target: Str) {
+  before = tab.screen()
+  tab.right_click(target)
+  expect tab.screen() == before
+}
+
 test "clicking about at random never breaks the page" {
   set_time_limit(3m)
   tab = open_tab("/")
