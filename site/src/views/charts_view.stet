@@ -49,6 +49,7 @@ view Chart(gauge: Gauge, last_frame: Int) {
     role="img"
     aria-label="{gauge.label} through the voyage"
     on.pointerdown={
+      if event.button != 0 { return }
       @is_held = true
       // A finger may only be starting to scroll the page.
       if not event.touch { scrub(event) }
