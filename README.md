@@ -9,12 +9,19 @@ This is a web page written in Stet. Stet's pages are experimental, and this one 
     stet prove          # proves the claims
     stet release        # writes the site to site/dist
 
+## Open questions
+
+- **Should a capsized board get its chance at a later wave?** Its voyage ends after three seconds, though about 1 random board in 4,000 would right itself and ride further. `?beach=mangle&board=22~14~lively~jug.2.0~softener.4.0~lemonade.18.0~milk.10.0~duck.8.0~baking_sheet.16.2` scores 0 m, and would ride 45.2 m. Waiting would make most failures longer to watch.
+- **Should a ride need the board to be at the surface?** Rule 3 limits only the nose's depth. So a ride can count with the board's middle 41 cm under, or through a hop of a tenth of a second.
+- **Should a board that reaches the shore be told to catch the wave sooner?** It's told to try another beach, even when it was caught too late to win this one's long ride.
+- **Should more than one board be kept?** Apart from each beach's best, only the last one changed outlasts its tab, and Undo doesn't outlast a reload. So taking a friend's board and then leaving loses your own.
+
 ## Playing
 
-- **Build.** Drag a thing from the basket onto the board, or click it. Drag it off to put it back. The yellow handles bend the nose and open the legs, and the panel beside them does all of this by keyboard too. The bath test shows how the board will float.
+- **Build.** Drag a thing from the basket onto the board, or click it. Drag it off to put it back. The yellow handles bend the nose and open the legs, and the panel beside them does all of this by keyboard too. The bath test shows how the board comes to rest when it's set down gently in calm water. The jolt of a launch can still tip a tippy one.
 - **Launch.** Nobody steers, and nothing is random, so the same board at the same beach always gets the same ride.
-- **Watch.** The replay charts lift, drag and balance, and a tape measures the ride along the beach. Slow it down, or drag along a chart. At the end it says what went wrong and what to try.
-- **Win pegs.** Each of five beaches has two for distance and one for a dare. The browser keeps your board, your pegs and the best board for each beach.
+- **Watch.** The replay charts lift, drag and balance, and a tape measures the ride along the beach. Slow it down, or drag along a chart. A line that goes off its chart's scale runs along the edge, and the reading beside it stays true. At the end it says what went wrong and what to try.
+- **Win pegs.** Each of five beaches has two for distance and one for a dare. The browser keeps your board, your pegs and the best board for each beach. A tab in which you've changed the board or the beach keeps its own through a reload, and a new tab gets the last that was changed.
 - **Share.** A ride's link plays it for a friend, and leaves their own board and pegs alone.
 
 Ctrl+Z and Ctrl+Shift+Z undo and redo, Delete puts the selected thing back, Escape ends a drag, and K pauses the replay.
@@ -52,15 +59,17 @@ Each row's proofs hold for every input, unless it gives limits. The last column 
 | What the judge is told | Each frame's place and nose depth are those of its pose, in that beach's sea at that frame's time, to the nearest centimeter, and it's upright just when that pose is. A face has the number, crest, foot and speed of a wave that's there and at least 5 cm high. The search for a face never overlooks such a wave when its crest is nearer than any other. | The shape of the surface, and that it slopes just where the face is. Where a pose puts the nose. That the judged speed is the one at which the frames move, and that a board on a face is always given it. |
 | The basket | Each of the twelve things is on the board once or in the basket once. No two share a strap, the iron is on the flat of the deck, and only a tray or a scoop is tilted. A free strap that suits a thing is never refused. Attaching or removing one leaves the others alone, and tilting one moves nothing. The craft has one part for each, with that thing's mass and volume. | Where those parts are, their shapes, and the craft's totals. |
 | Pegs | A peg is won just by a ride that covers its distance, on a board that's as its dare asks. | That the distances and the dares' words are those in the table above, and that all fifteen can be won. |
-| The logbook | Entering a ride never shortens a best distance or takes away a peg, and adds just the pegs that the ride wins. A best distance keeps the board that rode it. Only a launch enters anything, and that's the beach, the board and the distance of an outing that was simulated. Opening a link enters nothing, and doesn't edit or save your board. | That a launch is entered and saved at all. That a friend's board wins nothing when it's moved to another beach. "Rebuild that board". |
+| The logbook | Entering a ride never shortens a best distance or takes away a peg, and adds just the pegs that the ride wins. A best distance keeps the board that rode it. Only a launch enters anything, and that's the beach, the board and the distance of an outing that was simulated. Opening a link enters nothing, and doesn't edit or save your board. | That a launch is entered and saved at all, and that what's saved comes back. That a friend's board wins nothing when it's moved to another beach. "Rebuild that board". |
 | The beach | The tape starts at the catch, and is given the length of the ride so far. Each number on it stands at that many meters. Each flag names the catch, a peg's distance or the ride's length, and stands at that place, except for the sign that points back to the finish. The finish is flagged once the ride is over, and never before. | Turning meters into pixels. That the tape, its numbers and the pegs' flags appear, and the flags' colors. |
+| The result | It says that a board toppled, flipped or buried its nose only if a frame of the replay has that. | That it names the right cause, and the advice. |
+| The bath | Its picture uses the height and the pitch that were found. | Finding them, and that it's the board that's drawn there. Generated boards are left in calm water as shown, and have to stay so. |
 | The charts | A number on a chart's scale is just above the height at which that value is plotted. | The lines, the shading and the readings. |
 
 The proofs about a canvas stop at `Brush.label`, which hands the words to the browser. Page tests see that there's ink where the tape's numbers should be, but no test reads painted words. The proofs about what the page does also assume Stet's experimental model of a page.
 
 A board that's read from the browser's storage is checked against rule 4 at run time, and the starter takes the place of one that breaks it. A saved logbook's distances and pegs are taken on trust.
 
-The rest is only tested. That includes the motion of the board and the iron, the bath, the advice, the commentary, links and saving. Page tests drag, interrupt and undo, and read back the figures and sample pixels of the board, the lit face, the tape, the flags, the arrows and the charts.
+The rest is only tested. That includes the motion of the board and the iron, the commentary, links and saving. Page tests drag by mouse and by finger, interrupt and undo, and read back the figures and sample pixels of the board, the lit face, the tape, the flags, the arrows and the charts.
 
 ## The code
 
@@ -69,7 +78,7 @@ It's all in site/src.
 | Files | What they hold |
 |-|-|
 | basket, design, craft | What there is, what the player chose, and the parts that this makes |
-| sea, beaches, forces, motion, bath | The physics, at 600 steps a second |
+| sea, beaches, forces, motion, bath | The physics, at 600 steps a second, and where a board rests |
 | ride, voyage, verdict, outing, gauges | The judge, a whole voyage, and what's said about it |
 | goals, logbook, board_code, bench, camera | Pegs, best rides, links and the workshop's geometry |
 | workshop, dragging, replay, progress, sharing, keys | The page's state. None of the files above has any |
