@@ -9,13 +9,6 @@ This is a web page written in Stet. Stet's pages are experimental, and this one 
     stet prove          # proves the claims
     stet release        # writes the site to site/dist
 
-## Open questions
-
-- **Should a capsized board get its chance at a later wave?** Its voyage ends after three seconds, though about 1 random board in 4,000 would right itself and ride further. `?beach=mangle&board=22~14~lively~jug.2.0~softener.4.0~lemonade.18.0~milk.10.0~duck.8.0~baking_sheet.16.2` scores 0 m, and would ride 45.2 m. Waiting would make most failures longer to watch.
-- **Should a ride need the board to be at the surface?** Rule 3 limits only the nose's depth. So a ride can count with the board's middle 41 cm under, or through a hop of a tenth of a second.
-- **Should a board that reaches the shore be told to catch the wave sooner?** It's told to try another beach, even when it was caught too late to win this one's long ride.
-- **Should more than one board be kept?** Apart from each beach's best, only the last one changed outlasts its tab, and Undo doesn't outlast a reload. So taking a friend's board and then leaving loses your own.
-
 ## Playing
 
 - **Build.** Drag a thing from the basket onto the board, or click it. Drag it off to put it back. The yellow handles bend the nose and open the legs, and the panel beside them does all of this by keyboard too. The bath test shows how the board comes to rest when it's set down gently in calm water. The jolt of a launch can still tip a tippy one.
@@ -30,7 +23,7 @@ Ctrl+Z and Ctrl+Shift+Z undo and redo, Delete puts the selected thing back, Esca
 
 1. **Only submerged parts give buoyancy,** in proportion to how much of each is under.
 2. **Skimming lift depends on speed through the water,** and not on speed over the sand.
-3. **A ride counts only while the board keeps pace with one wave's face.** Its middle has to be between that wave's crest and its foot, and it needs at least 80% of the wave's speed, measured at the balance point of everything but the iron. A wave that has sunk below 5 cm has no face. The board has to be within 60° of level, with its nose no more than 12 cm under. That's checked 60 times a second, and must hold for a second. Only the longest unbroken ride is measured, and it's shown rounded down.
+3. **A ride counts only while the board keeps pace with one wave's face.** Its middle has to be between that wave's crest and its foot, and it needs at least 80% of the wave's speed, measured at the balance point of everything but the iron. A wave that has sunk below 5 cm has no face. The board has to be within 60° of level, with its nose no more than 12 cm under. Only the nose's depth is limited, so the rest may be deeper, or in the air. All this is checked 60 times a second, and must hold for a second. Only the longest unbroken ride is measured, and it's shown rounded down.
 4. **Every attached thing comes from the basket, and is used once at most.** A strap holds one thing, and the iron goes only on the flat of the deck. Only a tray or a scoop can be tilted.
 
 | Beach | Ride | Long ride | Dare |
@@ -43,7 +36,7 @@ Ctrl+Z and Ctrl+Shift+Z undo and redo, Delete puts the selected thing back, Esca
 
 A beach's best ride is kept with the board that rode it, and a tie leaves the earlier one.
 
-A voyage ends when the last wave has passed, or the board has been capsized, sunk or in the shallows for three seconds. If there was a ride, the replay stops three seconds after it.
+A voyage ends when the last wave has passed, or the board has been capsized, sunk or in the shallows for three seconds. A capsized board gets no longer, even if it would have righted itself for a later wave. If there was a ride, the replay stops three seconds after it.
 
 The sea is a toy. It's seen from the side, so nothing rolls or turns, things on neighboring straps may overlap, and the waves never break. Its numbers were tuned for play, and weren't measured.
 
