@@ -1,4 +1,4 @@
-import test_tabs { css, open_tab }
+import test_tabs { BrowserTab, css, open_tab }
 
 with test_tabs
 
@@ -40,4 +40,78 @@ test "a damaged link is explained" {
   tab = open_tab("/?beach=cove&board=0~20~lively~jug.1.0~jug.2.0")
   expect tab.is_visible("That link's board is damaged, so here is your own.")
   expect tab.count(css(".aboard")) == 3
+}
+
+const duck = "/?beach=cove&board=5~5~lively~duck.1.0"
+const jug = "/?beach=suds&board=15~0~lively~jug.13.0"
+const offer = "Rebuild the board you set aside"
+
+const my_board: List<Text> = [
+  "20°",
+  "20°",
+  "Detergent jug: Beneath, 30 cm back",
+  "Lemonade bottle: Beneath, 45 cm forward",
+  "Tea tray: Beneath, 15 cm back",
+  "Sliding iron: On top, 15 cm back",
+]
+
+fn build_my_board() -> BrowserTab {
+  tab = open_tab("/")
+  tab.click("Tea tray")
+  tab.type("Nose bend", "20")
+  tab
+}
+
+fn take_board(tab: BrowserTab, address: Str) {
+  tab.visit(address)
+  tab.click("Tinker with this one instead")
+}
+
+// The nose, the legs, and each thing with its strap.
+fn on_the_line(tab: BrowserTab) -> List<Text> {
+  var board: List<Text> = ["{tab.value("Nose bend")}°", "{tab.value("Legs open")}°"]
+  for label in tab.texts(css(".aboard")) {
+    tab.click("{label}, on the board")
+    board.push("{label}: {tab.value("Place")}")
+  }
+
+  board
+}
+
+test "a board that a friend's replaces outlasts its tab, and rebuilding it is one step to undo" {
+  closed = build_my_board()
+  take_board(closed, duck)
+  closed.close()
+
+  tab = open_tab("/")
+  ducks_board: List<Text> = ["5°", "5°", "Rubber duck: On top, 45 cm back"]
+  expect on_the_line(tab) == ducks_board
+  tab.click(offer)
+  expect on_the_line(tab) == my_board and not tab.is_visible(offer)
+  tab.click("Undo")
+  expect on_the_line(tab) == ducks_board and tab.is_visible(offer) and tab.is_disabled("Undo")
+}
+
+test "a friend's board is set aside in its turn only once it has been changed" {
+  tab = build_my_board()
+  take_board(tab, duck)
+  tab.reload()
+  take_board(tab, jug)
+  tab.click(offer)
+  expect on_the_line(tab) == my_board
+
+  tab.click("Undo")
+  tab.type("Nose bend", "16")
+  take_board(tab, duck)
+  tab.click(offer)
+  expect on_the_line(tab) == ["16°", "0°", "Detergent jug: Beneath, in the middle"]
+}
+
+test "only watching a friend's ride sets nothing aside" {
+  tab = build_my_board()
+  tab.visit(duck)
+  tab.click("Back to the basket")
+  expect on_the_line(tab) == my_board and not tab.is_visible(offer)
+  tab.click("Strip it")
+  expect not tab.is_visible(offer)
 }
