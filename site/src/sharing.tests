@@ -1,4 +1,7 @@
-import test_tabs { BrowserTab, css, open_tab }
+import json
+import random
+import test_tabs { BrowserTab, css, open_blank_tab, open_tab }
+import ./samples { Plan }
 
 with test_tabs
 
@@ -114,4 +117,68 @@ test "only watching a friend's ride sets nothing aside" {
   expect on_the_line(tab) == my_board and not tab.is_visible(offer)
   tab.click("Strip it")
   expect not tab.is_visible(offer)
+}
+
+test "a board that a friend's replaces comes back with its spring and its tilts too" {
+  code = "-4~37~stiff~milk.18.0~tea_tray.7.8~saucepan.15.-20~iron.6.0~brick.19.0"
+  mine = board_code.decode(code) else panic("the code is wrong")
+  closed = open_blank_tab()
+  closed.store(:local, "ironing-board.design", json.encode(mine))
+  take_board(closed, duck)
+  closed.close()
+
+  tab = open_tab("/")
+  tab.click(offer)
+  tab.click("Put it in the sea")
+  tab.click("Skip to the result")
+  tab.click("Copy a link to this ride")
+  expect (tab.copied() else "").ends_with("&board={code}")
+}
+
+type Step = bend | adopt | watch | rebuild | reload | new_tab
+
+fn link_to(nose: Int) -> Text { link.replace("board=0", "board={nose}") }
+
+test "whatever is built, watched or taken, the right board stays set aside" {
+  set_time_limit(3m)
+  var rng = random.new(each(1, 2))
+  var tab = open_tab("/")
+  var line = 0, aside: Int? = none, last_taken: Int? = none
+  steps = Step.all[..] + [Step.adopt, :adopt]
+  for _ in 0..30 {
+    // The boards differ only in their noses, and there are few, so that two are often the same.
+    nose = rng.below(4)
+    match steps[rng.below(steps.size)] {
+      :bend => {
+        tab.type("Nose bend", "{nose}")
+        line = nose
+      }
+      :adopt => {
+        take_board(tab, link_to(nose))
+        if line != nose and (aside is none or line != last_taken) { aside = line }
+        (line, last_taken) = (nose, nose)
+      }
+      :watch => {
+        tab.visit(link_to(nose))
+        tab.click("Back to the basket")
+      }
+      :rebuild => if aside is some(kept) and kept != line {
+        tab.click(offer)
+        line = kept
+      }
+      :reload => tab.reload()
+      :new_tab => {
+        tab.close()
+        tab = open_tab("/")
+      }
+    }
+
+    expect tab.value("Nose bend") == "{line}"
+    expect tab.is_visible(offer) == (aside is not none and aside != line)
+    if aside is some(kept) and kept != line {
+      tab.click(offer)
+      expect tab.value("Nose bend") == "{kept}"
+      tab.click("Undo")
+    }
+  }
 }
