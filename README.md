@@ -16,6 +16,9 @@ This is a web page written in Stet. Stet's pages are experimental, and this one 
 - **Watch.** The replay charts lift, drag and balance, and a tape measures the ride along the beach. Slow it down, or drag along a chart. A line that goes off its chart's scale runs along the edge, and the reading beside it stays true. At the end it says what went wrong and what to try.
 - **Win pegs.** Each of five beaches has two for distance and one for a dare. The browser keeps your board, your pegs and the best board for each beach. A tab in which you've changed the board or the beach keeps its own through a reload, and a new tab gets the last that was changed.
 - **Share.** A ride's link plays it for a friend, and leaves their own board and pegs alone.
+- **Take a friend's board.** "Tinker with this one instead" sets your own aside, where it outlasts a reload and the tab. Whenever that one differs from the board on the line, the workshop offers "Rebuild the board you set aside". That's one step to undo, changes no beach, best or peg, and leaves it set aside too.
+
+Only one board is kept aside, for all tabs. Taking another friend's board puts the one that's on the line in its place, unless that one is just as it came in the last link that you took, in any tab, or is the same as the one that you're taking. If nothing is set aside yet, any board that's replaced by a different one is kept. Only watching a ride sets nothing aside.
 
 Ctrl+Z and Ctrl+Shift+Z undo and redo, Delete puts the selected thing back, Escape ends a drag, and K pauses the replay.
 
@@ -53,6 +56,7 @@ Each row's proofs hold for every input, unless it gives limits. The last column 
 | The basket | Each of the twelve things is on the board once or in the basket once. No two share a strap, the iron is on the flat of the deck, and only a tray or a scoop is tilted. A free strap that suits a thing is never refused. Attaching or removing one leaves the others alone, and tilting one moves nothing. The craft has one part for each, with that thing's mass and volume. | Where those parts are, their shapes, and the craft's totals. |
 | Pegs | A peg is won just by a ride that covers its distance, on a board that's as its dare asks. | That the distances and the dares' words are those in the table above, and that all fifteen can be won. |
 | The logbook | Entering a ride never shortens a best distance or takes away a peg, and adds just the pegs that the ride wins. A best distance keeps the board that rode it. Only a launch enters anything, and that's the beach, the board and the distance of an outing that was simulated. Opening a link enters nothing, and doesn't edit or save your board. | That a launch is entered and saved at all, and that what's saved comes back. That a friend's board wins nothing when it's moved to another beach. "Rebuild that board". |
+| The board set aside | Given the board on the line and the one that's taken, the board that's kept is the one that the rule above names, exactly as it was. Only taking a friend's board sets one aside, and opening a link doesn't. | That the button hands over those two boards, that what's kept is saved and comes back, and the offer to rebuild it. |
 | The beach | The tape starts at the catch, and is given the length of the ride so far. Each number on it stands at that many meters. Each flag names the catch, a peg's distance or the ride's length, and stands at that place, except for the sign that points back to the finish. The finish is flagged once the ride is over, and never before. | Turning meters into pixels. That the tape, its numbers and the pegs' flags appear, and the flags' colors. |
 | The result | It says that a board toppled, flipped or buried its nose only if a frame of the replay has that. | That it names the right cause, and the advice. |
 | The bath | Its picture uses the height and the pitch that were found. | Finding them, and that it's the board that's drawn there. Generated boards are left in calm water as shown, and have to stay so. |
@@ -73,7 +77,7 @@ It's all in site/src.
 | basket, design, craft | What there is, what the player chose, and the parts that this makes |
 | sea, beaches, forces, motion, bath | The physics, at 600 steps a second, and where a board rests |
 | ride, voyage, verdict, outing, gauges | The judge, a whole voyage, and what's said about it |
-| goals, logbook, board_code, bench, camera | Pegs, best rides, links and the workshop's geometry |
+| goals, logbook, shelf, board_code, bench, camera | Pegs, best rides, the board that's set aside, links and the workshop's geometry |
 | workshop, dragging, replay, progress, sharing, keys | The page's state. None of the files above has any |
 | app, views/, art/ | The markup, and the drawing on each canvas |
 

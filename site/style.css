@@ -68,8 +68,8 @@ canvas { display: block }
 .carried { position: fixed; z-index: 1; translate: -50% -50%; pointer-events: none; filter: drop-shadow(0 4px 3px #0004) }
 .carried .item-icon { width: 110px; height: 80px }
 
-.tools { position: absolute; top: 10px; left: 10px; display: flex; gap: 6px }
-.tools button { background: #fffdf8; opacity: 1 }
+.tools { position: absolute; top: 10px; left: 10px; display: flex; flex-wrap: wrap; gap: 6px; pointer-events: none }
+.tools button { background: #fffdf8; opacity: 1; pointer-events: auto }
 .tools button:disabled { color: #9aa3ab }
 
 .basket {

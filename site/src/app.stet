@@ -32,6 +32,9 @@ claim before Logbook.enter(_, place, board, distance) {
   }
 }
 
+// Only taking a friend's board sets one aside.
+claim never uses progress.set_aside except [workshop.adopt]
+
 fn launch_or_return() {
   dragging.cancel()
 

@@ -4,8 +4,10 @@ import ./beaches { Beach }
 import ./design { Design }
 import ./logbook { Logbook }
 import ./outing { Outing }
+import ./shelf { Shelf }
 
 live saved_logbook = storage.slot("ironing-board.logbook", Logbook())
+live saved_shelf = storage.slot("ironing-board.shelf", Shelf {})
 
 // A new tab starts with the board and the beach that were last changed in any tab.
 live saved_design = storage.slot("ironing-board.design", Design.starter())
@@ -19,6 +21,7 @@ live tab_beach =
   storage.slot("ironing-board.tab.beach", Beach.cove, area: :session, shows_notice: false)
 
 pub live logbook = @saved_logbook.value
+pub live shelved_design = @saved_shelf.value.board
 
 pub var beach = @tab_beach.found else @saved_beach.value
 
@@ -33,6 +36,10 @@ pub fn last_design() -> Design { @tab_design.found else @saved_design.value }
 pub fn save_design(design: Design) {
   @saved_design.set(design)
   @tab_design.set(design)
+}
+
+pub fn set_aside(on_line: Design, taken: Design) {
+  @saved_shelf.change(it => it.make_way(on_line, taken))
 }
 
 pub fn record(outing: Outing) {

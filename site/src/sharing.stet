@@ -25,6 +25,7 @@ pub action copy_link(outing: Outing) {
 pub fn open_link() {
   claim never uses progress.record
   claim never uses progress.save_design
+  claim never uses progress.set_aside
   claim never uses workshop.change
 
   code = router.query("board") else return

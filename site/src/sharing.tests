@@ -135,6 +135,32 @@ test "a board that a friend's replaces comes back with its spring and its tilts 
   expect (tab.copied() else "").ends_with("&board={code}")
 }
 
+test "rebuilding the board that was set aside changes no beach, best or peg" {
+  tab = build_my_board()
+  tab.click("Put it in the sea")
+  take_board(tab, link)
+  tab.click("Put it in the sea")
+  tab.click("Back to the basket")
+  tab.click(offer)
+  expect tab.texts(css("[role=tab][aria-selected=true], .best"))
+    == ["Long Rinse", "Best here: 18.2 m"]
+  expect tab.count(css("[role=tab] .peg.won")) == 1 and on_the_line(tab) == my_board
+}
+
+test "tabs that are open together share the one board that's set aside" {
+  first = build_my_board()
+  second = open_tab("/")
+  second.click("Strip it")
+  take_board(first, duck)
+  second.click(offer)
+  expect on_the_line(second) == my_board
+
+  second.type("Nose bend", "7")
+  take_board(second, jug)
+  first.click(offer)
+  expect first.value("Nose bend") == "7"
+}
+
 type Step = bend | adopt | watch | rebuild | reload | new_tab
 
 fn link_to(nose: Int) -> Text { link.replace("board=0", "board={nose}") }

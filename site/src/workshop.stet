@@ -60,6 +60,12 @@ pub fn pick(item: Item) {
 
 pub fn replace_design(other: Design) { change((edit it) => it = other) }
 
+// Puts a friend's board on the line. The one that it replaces is saved first.
+pub fn adopt(taken: Design) {
+  progress.set_aside(@design, taken)
+  replace_design(taken)
+}
+
 pub fn undo_change() {
   release_dial()
   if @history.undo(edit @design) { progress.save_design(@design) }

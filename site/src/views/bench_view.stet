@@ -40,6 +40,11 @@ pub view Bench() {
       >
         <Icon name={icons.eraser}/>"Strip it"
       </button>
+      if progress.shelved_design is some(shelved) and shelved != workshop.design {
+        <button class="small" on.click={workshop.replace_design(shelved)}>
+          "Rebuild the board you set aside"
+        </button>
+      }
     </div>
   </div>
 }

@@ -41,7 +41,7 @@ pub view Result(outing: Outing) {
 
 view Borrowed(outing: Outing) {
   fn adopt() {
-    workshop.replace_design(outing.design)
+    workshop.adopt(outing.design)
     replay.leave()
   }
 
