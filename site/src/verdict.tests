@@ -1,3 +1,4 @@
+import test_tabs { css, open_tab }
 import ./bath { Bath }
 import ./beaches { Beach }
 import ./board_code
@@ -44,4 +45,55 @@ test "a ride that ends at the foot of the face has outrun the wave" {
   var frames = voyage.frames
   frames[ride.last].sighting.x = (frames[ride.last].sighting.face?.foot else 0) - 2
   expect how_ride_ended(frames, ride, 54.0) == :outran
+}
+
+// The distance, the headline and the advice that a link's ride ends with.
+fn result_of(beach: Beach, code: Str) -> List<Text> {
+  tab = open_tab("/?beach={beach.name}&board={code}")
+  tab.click("Skip to the result")
+  tab.texts(css(".distance, .verdict h2, .verdict p"))
+}
+
+test "a ride that reaches the shallows short of the long ride started late" with test_tabs {
+  (beach, distance, goal, code) = each(
+    (
+      Beach.mangle,
+      "28.7 m",
+      55,
+      "8~20~lively~jug.11.0~softener.0.0~lemonade.16.0~tea_tray.14.0~baking_sheet.1.0~saucepan.4.0~iron.3.0~sock.2.0",
+    ),
+    (
+      Beach.mangle,
+      "54.7 m",
+      55,
+      "25~0~lively~jug.1.0~softener.17.0~tea_tray.11.0~baking_sheet.10.0",
+    ),
+    (
+      Beach.cove,
+      "43.1 m",
+      45,
+      "38~0~lively~jug.2.0~lemonade.3.0~tea_tray.11.0~baking_sheet.13.0~saucepan.0.0",
+    ),
+  )
+  expect result_of(beach, code) == [
+    "{distance}",
+    "It reached the beach, but started late",
+    "The ride began too far in to make {goal} m. It has to be caught sooner, and hold on without a break.",
+  ]
+}
+
+test "a long ride that reaches the shallows rode all the way in" with test_tabs {
+  (beach, distance, code) = each(
+    (Beach.mangle, "56.3 m", "32~0~lively~jug.1.0~softener.17.0~tea_tray.11.0~brick.12.0"),
+    (
+      Beach.cove,
+      "50.6 m",
+      "25~0~lively~jug.2.0~milk.17.0~duck.3.0~tea_tray.11.0~baking_sheet.14.0",
+    ),
+  )
+  expect result_of(beach, code) == [
+    distance,
+    "It rode all the way in",
+    "There's no more sea than that. Try it at another beach.",
+  ]
 }
