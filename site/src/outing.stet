@@ -3,6 +3,7 @@ import ./bath { Bath }
 import ./beaches { Beach }
 import ./craft { Craft }
 import ./design { Design }
+import ./goals { meters_for }
 import ./motion { Pose }
 import ./ride { sightings_a_second, standing }
 import ./sea { Sea, Surf }
@@ -24,6 +25,11 @@ pub fn Outing.new(beach: Beach, design: Design) -> Outing {
   claim identical((result.craft, result.surf), (Craft(design), beach.surf()))
   claim last Voyage.new(launched, waves) returned ridden
     and identical((launched, waves, ridden), (result.craft, result.surf, result.voyage))
+
+  // Nobody is sent away from a long ride that's still to be won.
+  claim if result.verdict == :ashore {
+    result.voyage.centimeters() / 100 >= meters_for(beach, :long_ride)
+  }
 
   (craft, surf) = (Craft(design), beach.surf())
   voyage = Voyage(craft, surf)

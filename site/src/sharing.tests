@@ -1,7 +1,6 @@
 import json
 import random
 import test_tabs { BrowserTab, css, open_blank_tab, open_tab }
-import ./samples { Plan }
 
 with test_tabs
 
