@@ -41,6 +41,8 @@ A beach's best ride is kept with the board that rode it, and a tie leaves the ea
 
 A voyage ends when the last wave has passed, or the board has been capsized, sunk or in the shallows for three seconds. A capsized board gets no longer, even if it would have righted itself for a later wave. If there was a ride, the replay stops three seconds after it.
 
+A ride that ends in the shallows "rode all the way in" only if it's at least as long as that beach's long ride. A shorter one "started late", and is told the distance to make. That goes by the ride alone, whichever pegs you have and whoever's board it is.
+
 The sea is a toy. It's seen from the side, so nothing rolls or turns, things on neighboring straps may overlap, and the waves never break. Its numbers were tuned for play, and weren't measured.
 
 ## What's proved, and what's only tested
@@ -58,7 +60,7 @@ Each row's proofs hold for every input, unless it gives limits. The last column 
 | The logbook | Entering a ride never shortens a best distance or takes away a peg, and adds just the pegs that the ride wins. A best distance keeps the board that rode it. Only a launch enters anything, and that's the beach, the board and the distance of an outing that was simulated. Opening a link enters nothing, and doesn't edit or save your board. | That a launch is entered and saved at all, and that what's saved comes back. That a friend's board wins nothing when it's moved to another beach. "Rebuild that board". |
 | The board set aside | Given the board on the line and the one that's taken, the board that's kept is the one that the rule above names, exactly as it was. Only taking a friend's board sets one aside, and opening a link doesn't. | That the button hands over those two boards, that what's kept is saved and comes back, and the offer to rebuild it. |
 | The beach | The tape starts at the catch, and is given the length of the ride so far. Each number on it stands at that many meters. Each flag names the catch, a peg's distance or the ride's length, and stands at that place, except for the sign that points back to the finish. The finish is flagged once the ride is over, and never before. | Turning meters into pixels. That the tape, its numbers and the pegs' flags appear, and the flags' colors. |
-| The result | It says that a board toppled, flipped or buried its nose only if a frame of the replay has that. | That it names the right cause, and the advice. |
+| The result | It says that a board toppled, flipped or buried its nose only if a frame of the replay has that. A ride that ends in the shallows is judged to have started late just if it's shorter than that beach's long ride, and otherwise to have ridden all the way in. No other voyage gets either verdict. | That it otherwise names the right cause. Where the shallows begin, and the words of each headline and its advice. |
 | The bath | Its picture uses the height and the pitch that were found. | Finding them, and that it's the board that's drawn there. Generated boards are left in calm water as shown, and have to stay so. |
 | The charts | A number on a chart's scale is just above the height at which that value is plotted. | The lines, the shading and the readings. |
 

@@ -36,7 +36,7 @@ pub fn Outing.new(beach: Beach, design: Design) -> Outing {
   Outing {
     beach,
     design,
-    verdict: verdict(voyage, Bath(craft).flotation, surf.shore),
+    verdict: verdict(voyage, Bath(craft).flotation, beach),
     craft,
     surf,
     voyage,

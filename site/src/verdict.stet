@@ -1,21 +1,41 @@
 // Says how a voyage ended, and what to try next.
 import ./bath { Flotation }
+import ./beaches { Beach }
+import ./goals { meters_for }
 import ./ride { Ride, sightings_a_second, standing }
 import ./voyage { Frame, Voyage }
 
 // A board whose nose is this many degrees above the slope of the water is sitting on its tail.
 const tail_heavy_degrees = 3.0
 
-pub table Verdict | headline: Str                    | advice: Str {
-  sank            | "It sank"                        | "It weighs more than the water that it can push aside. Add a float, or take off a weight."
-  toppled         | "It toppled over"                | "It won't lie flat even in the bath. Move a float toward the heavy end."
-  buried          | "It buried its nose"             | "Bend the nose up, or move weight back and floats forward."
-  flipped         | "It flipped"                     | "Spread the floats toward both ends, or hang some weight lower."
-  tail_heavy      | "It never tipped forward enough" | "It sat on its tail while the waves rolled under. Move weight forward, or floats back."
-  draggy          | "The waves rolled under it"      | "It dragged too much to be caught. Lift the felt clear with floats beneath, fold the legs, or try a scoop."
-  outran          | "It shot out ahead of the wave"  | "It ran off the foot of the face. Move weight back to hold it higher."
-  dropped         | "The wave left it behind"        | "Drag caught up with it. Let a tray do the skimming, and keep less in the water."
-  ashore          | "It rode all the way in"         | "There's no more sea than that. Try it at another beach."
+pub table Verdict | headline: Str {
+  sank            | "It sank"
+  toppled         | "It toppled over"
+  buried          | "It buried its nose"
+  flipped         | "It flipped"
+  tail_heavy      | "It never tipped forward enough"
+  draggy          | "The waves rolled under it"
+  outran          | "It shot out ahead of the wave"
+  dropped         | "The wave left it behind"
+  late            | "It reached the beach, but started late"
+  ashore          | "It rode all the way in"
+}
+
+pub fn Verdict.advice(self, beach: Beach) -> Text {
+  match self {
+    :sank =>
+      "It weighs more than the water that it can push aside. Add a float, or take off a weight."
+    :toppled => "It won't lie flat even in the bath. Move a float toward the heavy end."
+    :buried => "Bend the nose up, or move weight back and floats forward."
+    :flipped => "Spread the floats toward both ends, or hang some weight lower."
+    :tail_heavy =>
+      "It sat on its tail while the waves rolled under. Move weight forward, or floats back."
+    :draggy => "It dragged too much to be caught. Lift the felt clear with floats beneath, fold the legs, or try a scoop."
+    :outran => "It ran off the foot of the face. Move weight back to hold it higher."
+    :dropped => "Drag caught up with it. Let a tray do the skimming, and keep less in the water."
+    :late => "The ride began too far in to make {meters_for(beach, :long_ride)} m. It has to be caught sooner, and hold on without a break."
+    :ashore => "There's no more sea than that. Try it at another beach."
+  }
 }
 
 // Whether these frames show the capsize or the dive that a verdict blames, if it blames one.
@@ -27,10 +47,17 @@ spec fn is_shown(blamed: Verdict, frames: [Frame]) -> Bool {
   }
 }
 
-pub fn verdict(voyage: Voyage, flotation: Flotation, shore: F64) -> Verdict {
+pub fn verdict(voyage: Voyage, flotation: Flotation, beach: Beach) -> Verdict {
   claim is_shown(result, voyage.frames)
 
-  if voyage.ride is some(ride) { return how_ride_ended(voyage.frames, ride, shore) }
+  // A ride that ends in the shallows started late just if it's shorter than the long ride.
+  spec ends_ashore =
+    voyage.ride is some(ride) and voyage.frames[ride.last].is_ashore(beach.surf().shore)
+  spec is_short = voyage.centimeters() / 100 < meters_for(beach, :long_ride)
+  claim (result == :late) == (ends_ashore and is_short)
+  claim (result == :ashore) == (ends_ashore and not is_short)
+
+  if voyage.ride is some(ride) { return how_ride_ended(voyage.frames, ride, beach) }
   match flotation {
     :sinks => :sank
     // The waves may hold up a board that would topple in calm water.
@@ -39,9 +66,11 @@ pub fn verdict(voyage: Voyage, flotation: Flotation, shore: F64) -> Verdict {
   }
 }
 
-fn how_ride_ended(frames: [Frame], ride: Ride, shore: F64) -> Verdict {
+fn how_ride_ended(frames: [Frame], ride: Ride, beach: Beach) -> Verdict {
   last = frames[ride.last]
-  if last.is_ashore(shore) { return :ashore }
+  if last.is_ashore(beach.surf().shore) {
+    return if ride.centimeters < meters_for(beach, :long_ride) * 100 { :late } else { :ashore }
+  }
 
   // A dive takes a moment, and the board may slow down or leave the face before its nose is under.
   if mishap(frames[ride.last..min(frames.size, ride.last + sightings_a_second)]) is some(cause) {

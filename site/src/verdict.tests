@@ -8,8 +8,7 @@ import ./samples { build }
 
 fn at_cove(design: Design) -> Verdict {
   craft = Craft(design)
-  surf = Beach.cove.surf()
-  verdict(Voyage(craft, surf), Bath(craft).flotation, surf.shore)
+  verdict(Voyage(craft, Beach.cove.surf()), Bath(craft).flotation, :cove)
 }
 
 test "each way of failing is named" {
@@ -25,11 +24,10 @@ test "each way of failing is named" {
 test "a board that topples in the bath but stays upright at sea isn't said to have toppled" {
   code = "18~36~slack~jug.17.0~milk.8.0~tea_tray.7.8~saucepan.15.-8~brick.2.0"
   craft = Craft(board_code.decode(code) else panic("the code is wrong"))
-  surf = Beach.rinse.surf()
-  voyage = Voyage(craft, surf)
+  voyage = Voyage(craft, Beach.rinse.surf())
   expect Bath(craft).flotation == :capsizes
   expect voyage.frames.all(frame => frame.sighting.is_upright)
-  expect verdict(voyage, :capsizes, surf.shore) == :tail_heavy
+  expect verdict(voyage, :capsizes, :rinse) == :tail_heavy
 }
 
 test "a slick board rides all the way in" {
@@ -44,7 +42,24 @@ test "a ride that ends at the foot of the face has outrun the wave" {
   ride = voyage.ride else panic("there was no ride")
   var frames = voyage.frames
   frames[ride.last].sighting.x = (frames[ride.last].sighting.face?.foot else 0) - 2
-  expect how_ride_ended(frames, ride, 54.0) == :outran
+  expect how_ride_ended(frames, ride, :cove) == :outran
+}
+
+test "at each beach, a ride that's a centimeter short of the long ride is told that distance" {
+  (beach, meters) = each(
+    (Beach.cove, 45),
+    (Beach.suds, 42),
+    (Beach.washboard, 42),
+    (Beach.mangle, 55),
+    (Beach.rinse, 65),
+  )
+  var frames = Voyage(Craft(Design.starter()), beach.surf()).frames
+  frames[60].pose.middle.x = beach.surf().shore
+  long = Ride { wave: 0, first: 0, last: 60, centimeters: meters * 100 }
+  expect how_ride_ended(frames, long, beach) == :ashore
+  short = how_ride_ended(frames, Ride { ..long, centimeters: meters * 100 - 1 }, beach)
+  expect short.advice(beach).starts_with("The ride began too far in to make {meters} m.")
+  expect Verdict.all.filter(it => it.advice(beach).contains("no more sea")) == [:ashore]
 }
 
 // The distance, the headline and the advice that a link's ride ends with.
@@ -96,4 +111,20 @@ test "a long ride that reaches the shallows rode all the way in" with test_tabs 
     "It rode all the way in",
     "There's no more sea than that. Try it at another beach.",
   ]
+}
+
+test "a player's own late ride is told so, even when the long ride's peg is won" with test_tabs {
+  tab = open_tab("/")
+  for code in [
+    "32~0~lively~jug.1.0~softener.17.0~tea_tray.11.0~brick.12.0",
+    "25~0~lively~jug.1.0~softener.17.0~tea_tray.11.0~baking_sheet.10.0",
+  ] {
+    tab.visit("/?beach=mangle&board={code}")
+    tab.click("Tinker with this one instead")
+    tab.click("Put it in the sea")
+    tab.click("Skip to the result")
+  }
+
+  expect tab.texts(css(".goals li")).has("Ride 55 m (won)")
+  expect tab.is_visible("It reached the beach, but started late")
 }

@@ -17,7 +17,7 @@ pub view Result(outing: Outing) {
       if replay.is_settled {
         if not replay.is_borrowed { <News outing={outing}/> }
         <h2>{outing.verdict.headline}</h2>
-        <p>{outing.verdict.advice}</p>
+        <p>{outing.verdict.advice(outing.beach)}</p>
       } else {
         <p>
           "A ride counts while the board is on one wave's face with its nose clear, and has at least {pace_percent}% of that wave's speed. It has to hold on for a second."
