@@ -313,6 +313,15 @@ test "the keys put an item back and undo that, but don't change the board while 
   expect aboard(tab).size == 2
 }
 
+test "Delete puts a thing back while the Place list has the focus" {
+  tab = open_tab("/")
+  tab.click("Tea tray")
+  tab.press_in("Place", "delete")
+  expect aboard(tab) == starter_items
+  tab.click("Undo")
+  expect aboard(tab).has("Tea tray") and tab.value("Place") == "Beneath, 15 cm back"
+}
+
 test "a right click changes nothing on anything that can be dragged" {
   tab = open_tab("/")
   tab.set_frame_rate(5)
