@@ -322,6 +322,27 @@ test "Delete puts a thing back while the Place list has the focus" {
   expect aboard(tab).has("Tea tray") and tab.value("Place") == "Beneath, 15 cm back"
 }
 
+test "the workshop's keys work on every kind of control" {
+  tab = open_tab("/")
+  tab.click("Tea tray")
+  beach = css("[role=tab][aria-selected=true]")
+  for control in [beach, "Strip it", "Rubber duck", "Nose bend", "Tilt", "Put back", "Place"] {
+    for key in ["delete", "backspace", "ctrl+shift+z"] {
+      tab.press_in(control, key)
+      expect aboard(tab) == starter_items
+      tab.press("ctrl+z")
+      expect aboard(tab).has("Tea tray")
+    }
+
+    tab.press_in(control, "ctrl+z")
+    expect aboard(tab) == starter_items
+    tab.click("Tea tray")
+    tab.press_in(control, "escape")
+    expect tab.is_visible("Raid the basket")
+    tab.click("Tea tray, on the board")
+  }
+}
+
 test "a right click changes nothing on anything that can be dragged" {
   tab = open_tab("/")
   tab.set_frame_rate(5)
