@@ -20,7 +20,7 @@ This is a web page written in Stet. Stet's pages are experimental, and this one 
 
 Only one board is kept aside, for all tabs. Taking another friend's board puts the one that's on the line in its place, unless that one is just as it came in the last link that you took, in any tab, or is the same as the one that you're taking. If nothing is set aside yet, any board that's replaced by a different one is kept. Only watching a ride sets nothing aside.
 
-Ctrl+Z and Ctrl+Shift+Z undo and redo, Delete puts the selected thing back, Escape ends a drag, and K pauses the replay.
+Ctrl+Z and Ctrl+Shift+Z undo and redo, Delete or Backspace puts the selected thing back, Escape ends a drag, and K pauses the replay.
 
 ## The rules
 

@@ -20,7 +20,9 @@ var listener = shortcuts.Listener()
 
 pub fn press(event: KeyEvent) {
   commands = if replay.outing is none { workshop_commands[..] } else { replay_commands[..] }
-  shortcut = @listener.press(event, commands) else return
+
+  // The Place list counts as a text field, but needs none of these keys, and there's no other.
+  shortcut = @listener.press(KeyEvent { ..event, in_text_field: false }, commands) else return
 
   // Any shortcut ends a drag, which would otherwise be dropped on a board that has changed.
   dragging.cancel()
