@@ -45,6 +45,18 @@ test "only the places that are free and suit the item are offered" {
   expect tab.value("Place") == "On top, at the tail"
 }
 
+// A test can't see where a list cuts its text off, so this allows 9 pixels a letter, where the
+// places average about 8, and 48 for the padding and the arrow.
+fn place_fits(tab: BrowserTab) -> Bool {
+  tab.bounding_box("Place").width >= 9.0 * F64(tab.value("Place").size) + 48.0
+}
+
+test "the Place list has room to say that the tray is 15 cm back" {
+  tab = open_tab("/")
+  tab.click("Tea tray")
+  expect tab.value("Place") == "Beneath, 15 cm back" and place_fits(tab)
+}
+
 test "a tray has a tilt and the iron has a spring" {
   tab = open_tab("/")
   tab.click("Tea tray")
