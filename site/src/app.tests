@@ -1,5 +1,6 @@
 import test_tabs { BrowserTab, css, open_tab, wait }
-import ./bench { bench_camera }
+import ./bench { bench_camera, spot_name }
+import ./design { all_spots }
 import ./gauges { Gauge }
 import ./vector { Vector }
 
@@ -55,6 +56,19 @@ test "the Place list has room to say that the tray is 15 cm back" {
   tab = open_tab("/")
   tab.click("Tea tray")
   expect tab.value("Place") == "Beneath, 15 cm back" and place_fits(tab)
+}
+
+test "the Place list has room for every place, in wide windows and narrow ones" {
+  tab = open_tab("/")
+  tab.resize(each(1280, 861, 390, 360), 800)
+  tab.click("Strip it")
+  tab.click("Tea tray")
+  for spot in all_spots() {
+    tab.type("Place", spot_name(spot))
+    expect tab.value("Place") == spot_name(spot) and place_fits(tab)
+  }
+
+  expect not tab.overflows_horizontally(css("html, .item-settings"))
 }
 
 test "a tray has a tilt and the iron has a spring" {
