@@ -111,8 +111,9 @@ canvas { display: block }
 #bath { width: 100%; aspect-ratio: 3 / 1; max-height: 160px; border-radius: 8px }
 .bath .bad { color: #c2321f; font-weight: 700 }
 
-.item-settings { min-height: 166px; align-content: start; outline: none }
-.placing { display: grid; grid-template-columns: minmax(0, 1fr) auto; gap: 8px }
+.item-settings { min-height: 204px; align-content: start; outline: none }
+.placing { display: grid; gap: 6px }
+.placing button { justify-self: start }
 
 .slider { display: grid; grid-template-columns: 5.6em minmax(0, 1fr) 2.6em; gap: 8px; align-items: center }
 .slider output { font-variant-numeric: tabular-nums; text-align: right }
