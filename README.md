@@ -64,11 +64,11 @@ Each row's proofs hold for every input, unless it gives limits. The last column 
 | The bath | Its picture uses the height and the pitch that were found. | Finding them, and that it's the board that's drawn there. Generated boards are left in calm water as shown, and have to stay so. |
 | The charts | A number on a chart's scale is just above the height at which that value is plotted. | The lines, the shading and the readings. |
 
-The proofs about a canvas stop at `Brush.label`, which hands the words to the browser. Page tests see that there's ink where the tape's numbers should be, but no test reads painted words. The proofs about what the page does also assume Stet's experimental model of a page.
+The proofs about a canvas stop at `Brush.label`, which hands the words to the browser. That last step is only tested: page tests read the pixels of the tape's 1 to 10, the distances on a peg's flag and the finish flag, and every chart's scale, so a digit that's painted as another is caught. They go by rough shapes, and need the system's font to be a plain sans-serif. The proofs about what the page does also assume Stet's experimental model of a page.
 
 A board that's read from the browser's storage is checked against rule 4 at run time, and the starter takes the place of one that breaks it. A saved logbook's distances and pegs are taken on trust.
 
-The rest is only tested. That includes the motion of the board and the iron, the commentary, links and saving. Page tests drag by mouse and by finger, interrupt and undo, and read back the figures and sample pixels of the board, the lit face, the tape, the flags, the arrows and the charts.
+The rest is only tested. That includes the motion of the board and the iron, the commentary, links and saving. Page tests drag by mouse and by finger, interrupt and undo, and read back the figures and sample pixels of the board, the lit face, the tape, the flags, the arrows and the charts. That each place fits its list is tested against an allowance for each letter, since a test can't see where a list cuts its text off.
 
 ## The code
 

@@ -5,6 +5,7 @@ import ./art/chart { chart_point }
 import ./gauges { Gauge }
 import ./art/sea_scene { sea_camera }
 import ./design { Design }
+import ./lettering { read_label, sharpness }
 import ./outing { Outing }
 import ./vector { Vector }
 
@@ -144,6 +145,70 @@ test "each peg has a flag at its distance, which turns green as the tape reaches
       wait(300ms)
       expect beach_color(tab, expected, number, F64(meters), card) == color
     }
+  }
+}
+
+// The starter with its nose at 20°, which rides 35.1 m at Laundry Cove.
+fn bent_starter_at_sea() -> (BrowserTab, Outing) {
+  var design = Design.starter()
+  design.nose = 20
+  tab = open_tab("/?beach=cove&board={board_code.encode(design)}")
+  tab.set_frame_rate(5)
+  tab.resize(1280, 800, pixel_ratio: sharpness)
+  (tab, Outing(:cove, design))
+}
+
+// Winds the replay on until the tape is just past this many meters, and gives that place on it.
+fn show_tape_at(tab: BrowserTab, expected: Outing, meters: F64) -> Vector {
+  ride = expected.voyage.ride else panic("there was no ride")
+  var number = ride.first
+  while number < ride.last and F64(expected.centimeters_by(number)) < meters * 100.0 + 50.0 {
+    number += 1
+  }
+
+  tab.type("Time", "{number}")
+  wait(300ms)
+  box = tab.bounding_box(css("#sea"))
+  camera = sea_camera(expected, F64(number), Vector { x: box.width, y: box.height })
+  start = F64(expected.frame(ride.first).sighting.x) / 100.0
+  Vector { x: camera.to_pixels(Vector { x: start + meters }).x, y: box.height * 0.285 }
+}
+
+test "the tape is painted with its own numbers, which have every digit" {
+  set_time_limit(2m)
+  (tab, expected) = bent_starter_at_sea()
+  for meters in 1..=10 {
+    center = show_tape_at(tab, expected, F64(meters)) + Vector { x: -11.0, y: 0.5 }
+    expect read_label(tab, css("#sea"), center, Vector { x: 18.0, y: 13.0 }) == "{meters}"
+  }
+}
+
+test "the flags are painted with the peg's distance and the ride's" {
+  set_time_limit(2m)
+  (tab, expected) = bent_starter_at_sea()
+  height = tab.bounding_box(css("#sea")).height
+
+  // The distance is on the right half of "Peg at 15 m".
+  peg = show_tape_at(tab, expected, 15.0) + Vector { x: 30.0, y: -0.1 * height }
+  expect read_label(tab, css("#sea"), peg, Vector { x: 60.0, y: 16.0 }).ends_with("15m")
+  finish = show_tape_at(tab, expected, 35.1) - Vector { y: 0.19 * height }
+  expect read_label(tab, css("#sea"), finish, Vector { x: 80.0, y: 16.0 }) == "35.1m"
+}
+
+test "each chart's scale is painted with its own numbers" {
+  set_time_limit(2m)
+  (tab, _) = bent_starter_at_sea()
+  wait(300ms)
+  for (gauge, value, label) in [
+    (Gauge.lift, 0.0, "0N"), (Gauge.lift, 100.0, "100N"),
+    (Gauge.drag, 0.0, "0N"), (Gauge.drag, 50.0, "50N"),
+    (Gauge.balance, 0.0, "0°"), (Gauge.balance, -30.0, "-30°"),
+  ] {
+    chart = css("#chart-{gauge.name}")
+    box = tab.bounding_box(chart)
+    line_end = chart_point(Vector { x: box.width, y: box.height }, gauge, 1.0, value)
+    center = line_end - Vector { x: 16.0, y: 6.0 }
+    expect read_label(tab, chart, center, Vector { x: 40.0, y: 11.0 }) == label
   }
 }
 
