@@ -14,6 +14,7 @@ This is a web page written in Stet. Stet's pages are experimental, and this one 
 - **Build.** Drag a thing from the basket onto the board, or click it. Drag it off to put it back. The yellow handles bend the nose and open the legs, and the panel beside them does all of this by keyboard too. The bath test shows how the board comes to rest when it's set down gently in calm water. The jolt of a launch can still tip a tippy one.
 - **Launch.** Nobody steers, and nothing is random, so the same board at the same beach always gets the same ride.
 - **Watch.** The replay charts lift, drag and balance, and a tape measures the ride along the beach. Slow it down, or drag along a chart. A line that goes off its chart's scale runs along the edge, and the reading beside it stays true. At the end it says what went wrong and what to try.
+- **Race a try.** Each beach lists your tries, and one of them rides beside you as a ghost. See "Tries and the rival" below.
 - **Win pegs.** Each of five beaches has two for distance and one for a dare. The browser keeps your board, your pegs and the best board for each beach. A tab in which you've changed the board or the beach keeps its own through a reload, and a new tab gets the last that was changed.
 - **Share.** A ride's link plays it for a friend, and leaves their own board and pegs alone.
 - **Take a friend's board.** "Tinker with this one instead" sets your own aside, where it outlasts a reload and the tab. Whenever that one differs from the board on the line, the workshop offers "Rebuild the board you set aside". That's one step to undo, changes no beach, best or peg, and leaves it set aside too.
@@ -44,6 +45,23 @@ A voyage ends when the last wave has passed, or the board has been capsized, sun
 A ride that ends in the shallows "rode all the way in" only if it's at least as long as that beach's long ride. A shorter one "started late", and is told the distance to make. That goes by the ride alone, whichever pegs you have and whoever's board it is.
 
 The sea is a toy. It's seen from the side, so nothing rolls or turns, things on neighboring straps may overlap, and the waves never break. Its numbers were tuned for play, and weren't measured.
+
+## Tries and the rival
+
+Every launch of your own board is a try, even with no ride, and so is changing beaches while it's at sea. Each beach lists its tries, newest first, with their numbers, distances, headlines and pegs. The lists are saved, and all tabs share them. Numbers start from 1 at each beach and are never reused, and a best from before there were tries is try 1. Launching a listed board again only moves its row to the top. Two boards that differ only in the spring are the same try while the iron is in the basket.
+
+A beach keeps twelve. One more drops the one launched longest ago, but never the best, the longest that wins the dare, or the pinned one. A tie goes to the lower number, and a try with no ride isn't a best.
+
+A launch is saved at once, so leaving early loses nothing, and other tabs list it straight away. Its own tab shows the list as it was until the result shows. So that tab may still list a try that the launch has dropped. Pinning that one keeps it after all, and the launch drops the next in line instead.
+
+"Rebuild" opens the workshop with a try's board on the line, as one step to undo. "Compare" pins or unpins it, and each beach saves one pin at most.
+
+A board's **rival** is the pinned try, or else the newest, always leaving out its own. A friend's board has one too, though watching it adds no try. During a replay only "Compare" in that tab changes the rival, and it doesn't move the time.
+
+- It rides as a pale ghost, up to the last frame of its own replay. A label says how far ahead or behind it is, from middle to middle and rounded down. Under 10 cm is level.
+- Its skimming, buoyancy, drag and pitch are faint lines on your charts, drawn no further than yours.
+- The result says how much further or shorter you rode, subtracting the distances as they're shown.
+- The result and the workshop list what's changed since: the nose, the legs, and then things in the basket's order. A tilt or the spring is named only for a thing that's on both boards.
 
 ## What's proved, and what's only tested
 
