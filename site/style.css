@@ -35,6 +35,9 @@ hgroup p { margin: 2px 0 0; font-size: 0.88rem }
 .layout { display: grid; grid-template-columns: minmax(0, 1fr) 320px; gap: 16px; align-items: start; margin: 0; padding: 0 }
 .scene, .side-panel { display: grid; grid-template-columns: minmax(0, 1fr); gap: 10px }
 
+/* The picture stays in view beside a long list of tries. */
+.scene { position: sticky; top: 10px; z-index: 1 }
+
 .card { display: grid; gap: 6px; padding: 10px 14px; border: 1.5px solid var(--edge); border-radius: 14px; background: #fffdf8; box-shadow: none }
 .card p { margin: 0; font-size: 0.88rem }
 
@@ -60,6 +63,21 @@ canvas { display: block }
 .goals li.won { color: #17703c }
 .goals > p { color: var(--muted-foreground); font-size: 0.82rem }
 .goals .link { font-size: 0.82rem }
+
+/* The tries. The panel is narrow, so each row's cells wrap on to a second line. */
+
+.tries div { border: 0; border-radius: 0; background: none; box-shadow: none }
+.tries table, .tries tbody { display: block; min-width: 0 }
+.tries thead { position: absolute; width: 1px; height: 1px; overflow: hidden; clip-path: inset(50%) }
+.tries tbody tr { display: flex; flex-wrap: wrap; gap: 1px 8px; align-items: center; padding: 7px 2px 5px; border: 0; background: none; box-shadow: inset 0 1px var(--edge) }
+.tries tbody tr::after { content: ""; flex-basis: 100% }
+.tries td { display: flex; gap: 4px; align-items: center; height: auto; padding: 0; border: 0; color: var(--ink); background: none; font-size: 0.85rem; white-space: nowrap }
+.tries .try-distance { font-size: 0.95rem; font-weight: 800; font-variant-numeric: tabular-nums }
+.tries .try-buttons { margin-left: auto }
+.tries .try-headline { order: 1; margin-right: auto; white-space: normal }
+.tries .try-pegs { order: 1; gap: 10px; color: #17703c }
+.try-pegs span { display: flex; gap: 4px; align-items: center }
+.tries button { padding-inline: 7px; font-size: 0.8rem }
 
 /* The workshop */
 

@@ -9,6 +9,7 @@ import ./logbook { Logbook }
 import ./outing { Outing }
 import ./progress
 import ./replay
+import ./tries { Tries }
 import ./views/beach_view { BeachTabs, Goals }
 import ./views/basket_view { Basket }
 import ./views/bath_view { BathTest }
@@ -17,6 +18,7 @@ import ./views/charts_view { Charts }
 import ./views/replay_view { SeaStage, Transport }
 import ./views/result_view { Result }
 import ./views/settings_view { Settings }
+import ./views/tries_view { TryList }
 import ./workshop
 
 // Whatever the player does, only a launch writes in the logbook.
@@ -29,6 +31,18 @@ claim before Logbook.enter(_, place, board, distance) {
     place == ridden.beach
       and identical(board, ridden.design)
       and distance == (ridden.voyage.ride?.centimeters else 0)
+  }
+}
+
+// The same goes for the tries, apart from a best that was saved before there were any.
+claim never uses Tries.enter except [progress.record, Tries.from_best]
+
+claim before Tries.enter(_, place, board, distance, ending) {
+  any Outing.new(_, _) returned ridden {
+    place == ridden.beach
+      and identical(board, ridden.design)
+      and distance == (ridden.voyage.ride?.centimeters else 0)
+      and ending == ridden.verdict
   }
 }
 
@@ -79,6 +93,7 @@ view Page() {
             <BathTest/>
           }
           <Goals/>
+          <TryList/>
         </div>
       </tabs.Panel>
     </main>

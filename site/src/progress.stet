@@ -5,9 +5,11 @@ import ./design { Design }
 import ./logbook { Logbook }
 import ./outing { Outing }
 import ./shelf { Shelf }
+import ./tries { Tries }
 
 live saved_logbook = storage.slot("ironing-board.logbook", Logbook())
 live saved_shelf = storage.slot("ironing-board.shelf", Shelf {})
+live saved_tries = storage.slot("ironing-board.tries", Map<Beach, Tries>())
 
 // A new tab starts with the board and the beach that were last changed in any tab.
 live saved_design = storage.slot("ironing-board.design", Design.starter())
@@ -24,6 +26,12 @@ pub live logbook = @saved_logbook.value
 pub live shelved_design = @saved_shelf.value.board
 
 pub var beach = @tab_beach.found else @saved_beach.value
+
+pub live tries = tries_at(@beach)
+
+fn tries_at(place: Beach) -> Tries {
+  @saved_tries.value.get(place) else Tries.from_best(place, @logbook.best(place)?.design)
+}
 
 pub fn choose_beach(chosen: Beach) {
   @beach = chosen
@@ -44,5 +52,11 @@ pub fn set_aside(on_line: Design, taken: Design) {
 
 pub fn record(outing: Outing) {
   (place, design, centimeters) = (outing.beach, outing.design, outing.voyage.centimeters())
+
+  // The tries go first, or this ride could be taken for a best from before there were any.
+  (so_far, verdict) = (tries_at(place), outing.verdict)
+  @saved_tries.change(
+    it => it.get_or_insert(place, so_far).enter(place, design, centimeters, verdict)
+  )
   @saved_logbook.change(it => it.enter(place, design, centimeters))
 }

@@ -5,6 +5,7 @@ import ./logbook { Logbook }
 import ./progress
 import ./outing { Outing, frame_number }
 import ./ride { sightings_a_second }
+import ./tries { Tries }
 
 const slow_motion_rate = 0.25
 
@@ -22,11 +23,13 @@ pub var shows_forces = true
 pub var seen = 0
 
 pub var logbook_at_launch = Logbook()
+var tries_at_launch = Tries()
 
 pub live is_settled = @seen >= (@outing?.settling_frame() else 0)
 
 // A ride is saved at its launch, so that leaving can't lose it, but isn't shown until it's settled.
 pub live logbook = if @is_settled { progress.logbook } else { @logbook_at_launch }
+pub live tries = if @is_settled or @is_borrowed { progress.tries } else { @tries_at_launch }
 
 pub live frame = frame_number(@playhead)
 
@@ -42,6 +45,7 @@ pub fn launch(beach: Beach, design: Design) {
 pub fn watch(beach: Beach, design: Design) {
   @outing = Outing(beach, design)
   @logbook_at_launch = progress.logbook
+  @tries_at_launch = progress.tries
   @is_borrowed = true
   @playhead = 0.0
   @seen = 0

@@ -4,6 +4,7 @@ import ./beaches { Beach }
 import ./changes { is_same_board }
 import ./design { Design }
 import ./goals { wins }
+import ./outing { Outing }
 import ./verdict { Verdict }
 
 const most_tries = 12
@@ -34,6 +35,15 @@ pub type Tries {
 pub Tries is Json
 
 pub fn Tries.new() -> Tries { Tries {} }
+
+// A best from before there were tries is try 1. It's ridden again, since no headline was saved.
+pub fn Tries.from_best(beach: Beach, best: Design?) -> Tries {
+  var tries = Tries()
+  design = best else return tries
+  outing = Outing(beach, design)
+  tries.enter(beach, design, outing.voyage.centimeters(), outing.verdict)
+  tries
+}
 
 pub fn Tries.newest_first(self) -> List<Try> {
   claim is_permutation(result, @kept.values())

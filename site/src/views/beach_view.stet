@@ -32,7 +32,7 @@ pub view BeachTabs() {
 
 fn pegs_won(beach: Beach) -> Int { Peg.all.count(peg => replay.logbook.has_won(beach, peg)) }
 
-view ClothesPeg(is_won: Bool) {
+pub view ClothesPeg(is_won: Bool) {
   <svg class="peg" class.won={is_won} viewBox="0 0 24 10" aria-hidden="true">
     <path d="M1 1l22 2v2H11zM1 9l22-2V5H11z"/>
     <circle cx="12" cy="5" r="2"/>
