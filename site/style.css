@@ -78,6 +78,12 @@ canvas { display: block }
 .tries .try-pegs { order: 1; gap: 10px; color: #17703c }
 .try-pegs span { display: flex; gap: 4px; align-items: center }
 .tries button { padding-inline: 7px; font-size: 0.8rem }
+.tries [aria-pressed="true"] { background: var(--sunny); box-shadow: inset 0 0 0 1.5px var(--ink) }
+
+.changes ul { display: flex; flex-wrap: wrap; gap: 3px; margin: 4px 0 0; padding: 0; list-style: none }
+.changes li { margin: 0; padding: 1px 6px; border-radius: 6px; background: #f4ead0; font-size: 0.8rem; line-height: 1.35 }
+.card .margin { margin-top: 2px; padding-top: 6px; border-top: 1.5px solid var(--edge); font-weight: 700 }
+.result .changes h2 { font-size: 0.88rem; font-weight: 400 }
 
 /* The workshop */
 

@@ -14,6 +14,7 @@ import ./views/beach_view { BeachTabs, Goals }
 import ./views/basket_view { Basket }
 import ./views/bath_view { BathTest }
 import ./views/bench_view { Bench }
+import ./views/changes_view { WorkshopChanges }
 import ./views/charts_view { Charts }
 import ./views/replay_view { SeaStage, Transport }
 import ./views/result_view { Result }
@@ -90,6 +91,7 @@ view Page() {
             <Result outing={outing}/>
           } else {
             <Settings/>
+            <WorkshopChanges/>
             <BathTest/>
           }
           <Goals/>

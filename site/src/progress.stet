@@ -5,7 +5,7 @@ import ./design { Design }
 import ./logbook { Logbook }
 import ./outing { Outing }
 import ./shelf { Shelf }
-import ./tries { Tries }
+import ./tries { Tries, Try }
 
 live saved_logbook = storage.slot("ironing-board.logbook", Logbook())
 live saved_shelf = storage.slot("ironing-board.shelf", Shelf {})
@@ -48,6 +48,16 @@ pub fn save_design(design: Design) {
 
 pub fn set_aside(on_line: Design, taken: Design) {
   @saved_shelf.change(it => it.make_way(on_line, taken))
+}
+
+pub fn pin(row: Try) {
+  (place, so_far) = (@beach, @tries)
+  @saved_tries.change(it => it.get_or_insert(place, so_far).pin(place, row))
+}
+
+pub fn unpin() {
+  (place, so_far) = (@beach, @tries)
+  @saved_tries.change(it => it.get_or_insert(place, so_far).unpin())
 }
 
 pub fn record(outing: Outing) {

@@ -5,11 +5,15 @@ import ./logbook { Logbook }
 import ./progress
 import ./outing { Outing, frame_number }
 import ./ride { sightings_a_second }
-import ./tries { Tries }
+import ./rival { Rival }
+import ./tries { Tries, Try }
 
 const slow_motion_rate = 0.25
 
 pub var outing: Outing? = none
+
+// It's chosen at the launch and by `compare`, so that no other tab can change it in mid-ride.
+pub var rival: Rival? = none
 
 // A borrowed board is one that came in a link.
 pub var is_borrowed = false
@@ -29,7 +33,12 @@ pub live is_settled = @seen >= (@outing?.settling_frame() else 0)
 
 // A ride is saved at its launch, so that leaving can't lose it, but isn't shown until it's settled.
 pub live logbook = if @is_settled { progress.logbook } else { @logbook_at_launch }
-pub live tries = if @is_settled or @is_borrowed { progress.tries } else { @tries_at_launch }
+
+pub live tries = if @is_settled or @is_borrowed {
+  progress.tries
+} else {
+  @tries_at_launch.pinned_like(progress.tries)
+}
 
 pub live frame = frame_number(@playhead)
 
@@ -50,6 +59,18 @@ pub fn watch(beach: Beach, design: Design) {
   @playhead = 0.0
   @seen = 0
   @is_playing = true
+  choose_rival()
+}
+
+fn choose_rival() {
+  watched = @outing else return
+  @rival = @tries.rival(watched.design).map(row => Rival(watched.beach, row))
+}
+
+// Pins a try, or unpins it.
+pub fn compare(row: Try) {
+  if @tries.pinned == row.number { progress.unpin() } else { progress.pin(row) }
+  choose_rival()
 }
 
 // Puts the board that's at sea in at another beach.
@@ -60,6 +81,7 @@ pub fn move_to_beach(beach: Beach) {
 
 pub fn leave() {
   @outing = none
+  @rival = none
   @is_playing = false
 }
 

@@ -208,6 +208,14 @@ pub fn Tries.unpin(edit self) {
   @pinned = none
 }
 
+// This list with a later one's pin, if it has that try.
+pub fn Tries.pinned_like(self, later: Tries) -> Tries {
+  Tries {
+    ..self,
+    pinned: if later.pinned is some(number) and @kept.has(number) { number } else { none },
+  }
+}
+
 // The pinned try, or else the newest, leaving out the board's own.
 pub fn Tries.rival(self, design: Design) -> Try? {
   claim if result is some(rival) {

@@ -1,8 +1,10 @@
 // How far the board has ridden, and once that's settled, how it ended.
 import icons { Icon }
+import ./changes_view { Changes }
 import ../goals { Peg, meters_text, wins }
 import ../outing { Outing }
 import ../replay
+import ../rival { margin_text }
 import ../sharing
 import ../workshop
 import ../ride { pace_percent }
@@ -18,6 +20,16 @@ pub view Result(outing: Outing) {
         if not replay.is_borrowed { <News outing={outing}/> }
         <h2>{outing.verdict.headline}</h2>
         <p>{outing.verdict.advice(outing.beach)}</p>
+        if replay.rival is some(rival) {
+          <p class="margin">
+            {margin_text(
+              outing.voyage.centimeters(),
+              rival.number,
+              rival.outing.voyage.centimeters(),
+            )}
+          </p>
+          <Changes number={rival.number} before={rival.outing.design} after={outing.design}/>
+        }
       } else {
         <p>
           "A ride counts while the board is on one wave's face with its nose clear, and has at least {pace_percent}% of that wave's speed. It has to hold on for a second."

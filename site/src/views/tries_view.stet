@@ -71,4 +71,12 @@ view Buttons(row: Try) {
   <button class="small" aria-label="Rebuild try {row.number}" on.click={rebuild(row)}>
     "Rebuild"
   </button>
+  <button
+    class="small"
+    aria-label="Compare try {row.number}"
+    aria-pressed={replay.tries.pinned == row.number}
+    on.click={replay.compare(row)}
+  >
+    "Compare"
+  </button>
 }

@@ -1,0 +1,205 @@
+// The rival, as the page shows it.
+import test_tabs { BrowserTab, css }
+import ./bench { bench_camera }
+import ./try_list {
+  choose_beach, daring_link, go_back, launch, long_link, new_tab, numbers, rows, skip,
+  tab_with_old_best, take_and_launch, try_noses,
+}
+import ./vector { Vector }
+
+with test_tabs
+
+fn changes(tab: BrowserTab) -> List<Text> { tab.texts(css(".changes h2, .changes li")) }
+
+fn result(tab: BrowserTab) -> List<Text> { tab.texts(css(".distance, .margin")) }
+
+fn pins(tab: BrowserTab) -> List<Text> { tab.texts(css("tr:has([aria-pressed=true]) .try-number")) }
+
+test "the result and the workshop compare a board with the newest try, or the pinned one" {
+  set_time_limit(2m)
+  tab = new_tab()
+  launch(tab)
+  skip(tab)
+  expect result(tab) == ["5.7 m"] and changes(tab) == []
+  go_back(tab)
+  expect changes(tab) == []
+  tab.type("Nose bend", "20")
+  expect changes(tab) == ["Since try 1", "Nose 0° → 20°"]
+
+  launch(tab)
+  expect result(tab) == ["0.0 m"]
+  skip(tab)
+  expect result(tab) == ["35.1 m", "29.4 m further than try 1"]
+
+  go_back(tab)
+  tab.click("Tea tray")
+  launch(tab)
+  skip(tab)
+  expect result(tab) == ["32.8 m", "2.3 m shorter than try 2"]
+  expect changes(tab) == ["Since try 2", "Tea tray added"]
+  time = tab.value("Time")
+  tab.click("Compare try 1")
+  expect tab.value("Time") == time and result(tab) == ["32.8 m", "27.1 m further than try 1"]
+  expect changes(tab) == ["Since try 1", "Nose 0° → 20°", "Tea tray added"]
+  tab.reload()
+  expect pins(tab) == ["Try 1"] and changes(tab)[0] == "Since try 1"
+
+  // The pinned try can't be its own rival.
+  tab.click("Rebuild try 1")
+  launch(tab)
+  skip(tab)
+  expect result(tab) == ["5.7 m", "27.1 m shorter than try 3"] and numbers(tab) == [1, 3, 2]
+  go_back(tab)
+  tab.click("Undo")
+  launch(tab)
+  choose_beach(tab, "Suds Bay")
+  skip(tab)
+  expect result(tab) == ["0.0 m"] and pins(tab) == []
+  go_back(tab)
+
+  choose_beach(tab, "Laundry Cove")
+  tab.click("Compare try 1")
+  expect pins(tab) == []
+  tab.visit("/?beach=cove&board=5~5~lively~duck.1.0")
+  skip(tab)
+  expect result(tab) == ["21.0 m", "11.8 m shorter than try 3"] and numbers(tab) == [3, 1, 2]
+  expect changes(tab) == [
+    "Since try 3",
+    "Nose 20° → 5°",
+    "Legs 20° → 5°",
+    "Detergent jug taken off",
+    "Lemonade bottle taken off",
+    "Rubber duck added",
+    "Tea tray taken off",
+    "Sliding iron taken off",
+  ]
+}
+
+// The dare's winner, the best and the pinned starter are tries 1 to 3, and the thirteenth is at
+// sea.
+fn thirteenth_at_sea() -> BrowserTab {
+  tab = new_tab()
+  for link in [daring_link, long_link] { take_and_launch(tab, link) }
+  go_back(tab)
+  tab.click("Rebuild the board you set aside")
+  try_noses(tab, [0])
+  tab.click("Compare try 3")
+  try_noses(tab, [1, 2, 3, 4, 5, 6, 7, 8, 9])
+  tab.type("Nose bend", "10")
+  launch(tab)
+  tab
+}
+
+test "a thirteenth try drops the oldest that isn't the best, the dare's winner or pinned" {
+  set_time_limit(2m)
+  tab = thirteenth_at_sea()
+  expect numbers(tab) == [12, 11, 10, 9, 8, 7, 6, 5, 4, 3, 2, 1]
+  skip(tab)
+  expect numbers(tab) == [13, 12, 11, 10, 9, 8, 7, 6, 5, 3, 2, 1]
+  go_back(tab)
+  try_noses(tab, [1])
+  expect numbers(tab) == [14, 13, 12, 11, 10, 9, 8, 7, 6, 3, 2, 1]
+  expect rows(tab)[0].starts_with("Try 14, 6.0 m")
+}
+
+test "a try that's pinned before the result shows isn't the one that's dropped" {
+  set_time_limit(2m)
+  tab = thirteenth_at_sea()
+  tab.click("Compare try 4")
+  expect numbers(tab) == [12, 11, 10, 9, 8, 7, 6, 5, 4, 3, 2, 1] and pins(tab) == ["Try 4"]
+  skip(tab)
+  expect changes(tab) == ["Since try 4", "Nose 1° → 10°"]
+  tab.reload()
+  expect numbers(tab) == [13, 12, 11, 10, 9, 8, 7, 6, 5, 4, 2, 1] and pins(tab) == ["Try 4"]
+}
+
+test "the spring counts only while the iron is on the board" {
+  tab = new_tab()
+  tab.click("Tea tray")
+  launch(tab)
+  go_back(tab)
+  tab.type("Place", "Beneath, in the middle")
+  tab.type("Tilt", "5")
+  tab.click("Sliding iron, on the board")
+  tab.click("Stiff")
+  expect changes(tab)
+    == ["Since try 1", "Tea tray moved", "Tea tray tilt 0° → 5°", "Spring lively → stiff"]
+  tab.click("Put back")
+  expect changes(tab)
+    == ["Since try 1", "Tea tray moved", "Tea tray tilt 0° → 5°", "Sliding iron taken off"]
+
+  for button in ["Put it in the sea", "Back to the basket", "Sliding iron", "Slack", "Put back"] {
+    tab.click(button)
+  }
+
+  launch(tab)
+  skip(tab)
+  expect numbers(tab) == [2, 1] and changes(tab)[0] == "Since try 1"
+}
+
+test "an old best can be pinned before anything is launched, and each beach has its own pin" {
+  tab = tab_with_old_best()
+  expect changes(tab) == ["Since try 1", "Nose 20° → 0°"]
+  tab.click("Compare try 1")
+  choose_beach(tab, "Suds Bay")
+  try_noses(tab, [0, 1])
+  for button in ["Compare try 1", "Compare try 2"] { tab.click(button) }
+  tab.reload()
+  expect pins(tab) == ["Try 2"]
+  choose_beach(tab, "Laundry Cove")
+  expect pins(tab) == ["Try 1"] and numbers(tab) == [1]
+}
+
+test "what another tab launches or pins doesn't change the rival in mid-ride" {
+  (first, second) = (new_tab(), new_tab())
+  try_noses(first, [0])
+  first.type("Nose bend", "20")
+  launch(first)
+  try_noses(second, [8])
+  second.click("Compare try 3")
+  skip(first)
+  expect result(first) == ["35.1 m", "29.4 m further than try 1"]
+  expect numbers(first) == [3, 2, 1] and pins(first) == ["Try 3"]
+  go_back(first)
+  expect changes(first) == ["Since try 3", "Nose 8° → 20°"]
+}
+
+test "what's changed follows a drag, and goes back if the drag is given up" {
+  tab = new_tab()
+  try_noses(tab, [0])
+  box = tab.bounding_box(css("#bench"))
+  strap =
+    bench_camera(Vector { x: box.width, y: box.height }).to_pixels(Vector { x: 0.16, y: 0.12 })
+  tab.hover("Rubber duck")
+  tab.pointer_down()
+  tab.point_at(css("#bench"), strap.x, strap.y)
+  expect changes(tab) == ["Since try 1", "Rubber duck added"]
+  expect tab.bounding_box(css("#bench")) == box
+  tab.press("escape")
+  expect changes(tab) == []
+}
+
+// The whole basket, with each thing this many straps along, and all else set by that too.
+fn laden_code(shift: Int, spring: Str) -> Text {
+  names = "iron jug softener lemonade milk duck brick sock tea_tray baking_sheet dustpan saucepan"
+  var code = "{shift - 10}~{shift + 39}~{spring}"
+  for i, name in names.split(' ').list() {
+    code.add("~{name}.{i + shift}.{if i >= 8 { shift - 20 } else { 0 }}")
+  }
+
+  code
+}
+
+test "at 1280 by 800, even the longest list of changes is in view while building" {
+  tab = new_tab()
+  tab.resize(1280, 800)
+  take_and_launch(tab, "/?beach=cove&board={laden_code(0, "lively")}")
+  tab.visit("/?beach=cove&board={laden_code(1, "slack")}")
+  tab.click("Tinker with this one instead")
+  tab.click("Tea tray, on the board")
+  boxes = tab.bounding_boxes(css(".changes li"))
+  expect boxes.size == 19 and tab.bounding_box(css("h1")).y >= 0.0
+  for box in boxes {
+    expect box.y + box.height <= 800.0 and box.x + box.width <= 1280.0
+  }
+}
