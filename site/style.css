@@ -66,10 +66,12 @@ canvas { display: block }
 
 /* The tries. The panel is narrow, so each row's cells wrap on to a second line. */
 
+/* The table has an --edge of its own, so the page's goes by another name here. */
+.tries { --rule: var(--edge) }
 .tries div { border: 0; border-radius: 0; background: none; box-shadow: none }
 .tries table, .tries tbody { display: block; min-width: 0 }
 .tries thead { position: absolute; width: 1px; height: 1px; overflow: hidden; clip-path: inset(50%) }
-.tries tbody tr { display: flex; flex-wrap: wrap; gap: 1px 8px; align-items: center; padding: 7px 2px 5px; border: 0; background: none; box-shadow: inset 0 1px var(--edge) }
+.tries tbody tr { display: flex; flex-wrap: wrap; gap: 1px 8px; align-items: center; padding: 7px 2px 5px; border-top: 1px solid var(--rule); background: none }
 .tries tbody tr::after { content: ""; flex-basis: 100% }
 .tries td { display: flex; gap: 4px; align-items: center; height: auto; padding: 0; border: 0; color: var(--ink); background: none; font-size: 0.85rem; white-space: nowrap }
 .tries .try-distance { font-size: 0.95rem; font-weight: 800; font-variant-numeric: tabular-nums }
@@ -148,7 +150,8 @@ canvas { display: block }
 
 #sea { height: clamp(280px, 100dvh - 380px, 620px) }
 .overlay { position: absolute; inset: auto 10px 10px; display: flex; gap: 6px; justify-content: space-between; pointer-events: none }
-.overlay p { margin: 0; padding: 3px 11px; border-radius: 20px; color: #fff; background: #12283cb0; font-size: 0.9rem; font-weight: 700; font-variant-numeric: tabular-nums }
+.overlay p, .lead { margin: 0; padding: 3px 11px; border-radius: 20px; color: #fff; background: #12283cb0; font-size: 0.9rem; font-weight: 700; font-variant-numeric: tabular-nums }
+.lead { position: absolute; top: 10px; right: 10px; color: var(--ink); background: #ffffffc8 }
 .overlay .riding, .overlay .enough { color: var(--ink); background: var(--sunny) }
 
 .transport, .gauge { display: grid; grid-template-columns: 262px minmax(0, 1fr); align-items: center }
@@ -199,7 +202,8 @@ canvas { display: block }
 
   .stage, #sea { height: auto; aspect-ratio: 5 / 4; max-height: 70dvh }
   .overlay { inset: auto 6px 6px }
-  .overlay p { padding: 2px 8px; font-size: 0.7rem }
+  .lead { top: 6px; right: 6px }
+  .overlay p, .lead { padding: 2px 8px; font-size: 0.7rem }
 
   .basket { gap: 4px; padding-inline: 6px }
   .basket button { font-size: 0.62rem }

@@ -1,6 +1,9 @@
 // The rival, as the page shows it.
-import test_tabs { BrowserTab, css }
+import test_tabs { BrowserTab, css, open_tab, wait }
+import ./art/sea_scene { sea_camera }
 import ./bench { bench_camera }
+import ./design { Bend, Design }
+import ./outing { Outing }
 import ./try_list {
   choose_beach, daring_link, go_back, launch, long_link, new_tab, numbers, rows, skip,
   tab_with_old_best, take_and_launch, try_noses,
@@ -20,7 +23,7 @@ test "the result and the workshop compare a board with the newest try, or the pi
   tab = new_tab()
   launch(tab)
   skip(tab)
-  expect result(tab) == ["5.7 m"] and changes(tab) == []
+  expect result(tab) == ["5.7 m"] and changes(tab) == [] and tab.count(css(".lead")) == 0
   go_back(tab)
   expect changes(tab) == []
   tab.type("Nose bend", "20")
@@ -201,5 +204,114 @@ test "at 1280 by 800, even the longest list of changes is in view while building
   expect boxes.size == 19 and tab.bounding_box(css("h1")).y >= 0.0
   for box in boxes {
     expect box.y + box.height <= 800.0 and box.x + box.width <= 1280.0
+  }
+}
+
+fn starter_outing(nose: Bend) -> Outing {
+  var design = Design.starter()
+  design.nose = nose
+  Outing(:cove, design)
+}
+
+// The starter at sea with this nose, in a browser that has tried those others first.
+fn at_sea(nose: Int, after: [Int]) -> BrowserTab {
+  tab = open_tab("/", browser: "after {after.size} tries")
+  tab.set_frame_rate(5)
+  try_noses(tab, after)
+  tab.type("Nose bend", "{nose}")
+  launch(tab)
+  tab.click("Pause")
+  tab
+}
+
+fn label_at(tab: BrowserTab, frame: Int) -> Text {
+  tab.type("Time", "{frame}")
+  tab.texts(css(".lead")).join("")
+}
+
+test "the label says where the rival is, until its own replay has ended" {
+  tab = at_sea(20, after: [0])
+  expect tab.texts(css(".lead")) == ["Try 1: level"]
+  expect [240, 360, 480].map(frame => label_at(tab, frame))
+    == ["Try 1: 0.1 m ahead", "Try 1: 1.9 m behind", "Try 1 has finished"]
+
+  // By its last frame, it's far out of the picture.
+  last = starter_outing(0).last_frame()
+  expect label_at(tab, last).ends_with(" m behind")
+    and label_at(tab, last + 1).ends_with("finished")
+}
+
+test "Compare changes the rival at once, while the replay plays on and its launch stays unlisted" {
+  tab = at_sea(20, after: [0, 8])
+  expect label_at(tab, 360).starts_with("Try 2: ")
+  tab.click("Compare try 1")
+  expect tab.texts(css(".lead, .clock")) == ["Try 1: 1.9 m behind", "6.0 s"]
+  expect pins(tab) == ["Try 1"] and numbers(tab) == [2, 1] and tab.count(css(".margin")) == 0
+  tab.click("Play")
+  tab.click("Compare try 1")
+  expect tab.texts(css(".lead"))[0].starts_with("Try 2: ") and pins(tab) == []
+  expect tab.is_visible("Pause") and tab.texts(css(".clock")) == ["6.0 s"]
+}
+
+fn color_in_sea(tab: BrowserTab, mine: Outing, frame: Int, place: Vector) -> (Int, Int, Int) {
+  tab.type("Time", "{frame}")
+  wait(300ms)
+  box = tab.bounding_box(css("#sea"))
+  pixel = sea_camera(mine, F64(frame), Vector { x: box.width, y: box.height }).to_pixels(place)
+  color = tab.color_at(css("#sea"), pixel.x, pixel.y)
+  (color.r, color.g, color.b)
+}
+
+// A point on the body of the starter's iron.
+fn iron_in(outing: Outing, frame: Int) -> Vector {
+  pose = outing.frame(frame).pose
+  pose.place(Vector { x: -0.11 + pose.slide, y: 0.06 })
+}
+
+test "the ghost is the rival's own ride, drawn pale, and it's gone once that has ended" {
+  set_time_limit(2m)
+  (mine, theirs) = (starter_outing(20), starter_outing(0))
+  (raced, alone) = (at_sea(20, after: [0]), at_sea(20, after: []))
+  for tab in [raced, alone] {
+    // A low window shows more of the sea.
+    tab.resize(1400, 600)
+    tab.click("Arrows")
+  }
+
+  // The iron is purple, so it has less green than the sea. The board's own has 0x5c.
+  for frame in [320, 360] {
+    ghost = color_in_sea(raced, mine, frame, iron_in(theirs, frame)).1
+    expect 0x5c + 15 < ghost < color_in_sea(alone, mine, frame, iron_in(theirs, frame)).1 - 15
+    expect color_in_sea(raced, mine, frame, iron_in(mine, frame)) == (0x6c, 0x5c, 0xe0)
+  }
+
+  // A nose at 4° keeps the ghost's last place in the picture, and doesn't cover it.
+  (near, last) = (starter_outing(4), theirs.last_frame())
+  for tab in [raced, alone] {
+    go_back(tab)
+    tab.type("Nose bend", "4")
+    launch(tab)
+  }
+
+  raced.click("Compare try 1")
+  for (frame, is_there) in [(last, true), (last + 1, false)] {
+    colors = [raced, alone].map(tab => color_in_sea(tab, near, frame, iron_in(theirs, last)))
+    expect (colors[0] != colors[1]) == is_there
+  }
+}
+
+test "a rival with a longer ride changes nothing of the replay's length, figures or tape" {
+  (raced, alone) = (at_sea(0, after: [20]), at_sea(0, after: []))
+  expect raced.attribute("Time", "max") == alone.attribute("Time", "max")
+  for frame in [200, 260, 451] {
+    views = [raced, alone].map(tab => {
+      tab.type("Time", "{frame}")
+      wait(300ms)
+      box = tab.bounding_box(css("#sea"))
+      tape = List.filled_by(30, i => tab.color_at(css("#sea"), F64(i) * 15.0, box.height * 0.285))
+      (tab.texts(css(".distance, .verdict > h2, .overlay p, .readings b")), tape)
+    })
+
+    expect views[0] == views[1]
   }
 }

@@ -15,6 +15,30 @@ pub fn Rival.new(beach: Beach, row: Try) -> Rival {
   Rival { number: row.number, outing: Outing(beach, row.design) }
 }
 
+// The ghost is there up to the last frame of its own replay.
+pub fn Rival.has_finished(self, frame: Int) -> Bool { frame > @outing.last_frame() }
+
+// Where the rival is in this frame, as seen from the other board.
+pub fn Rival.label(self, other: Outing, frame: Int) -> Text {
+  if @has_finished(frame) { return "Try {@number} has finished" }
+  meters = @outing.frame(frame).pose.middle.x - other.frame(frame).pose.middle.x
+  lead = (meters * 100.0).trunc().to_int() else panic("the craft's motion has blown up")
+  "Try {@number}: {lead_text(lead)}"
+}
+
+fn lead_text(centimeters: Int) -> Text {
+  spec gap = centimeters.abs()
+  claim if gap < 10 { result == "level" }
+  claim if centimeters >= 10 { result == "{gap / 100}.{gap % 100 / 10} m ahead" }
+  claim if centimeters <= -10 { result == "{gap / 100}.{gap % 100 / 10} m behind" }
+
+  if centimeters.abs() < 10 { return "level" }
+  "{meters_text(centimeters.abs())} {if centimeters > 0 { "ahead" } else { "behind" }}"
+}
+
+expect [-199, -10, -9, 9, 10].map(lead_text)
+  == ["1.9 m behind", "0.1 m behind", "level", "level", "0.1 m ahead"]
+
 // The distances are subtracted as they're shown, so that the sum looks right on the page.
 pub fn margin_text(centimeters: Int, number: Int, rival_centimeters: Int) -> Text {
   spec shown = centimeters - centimeters % 10

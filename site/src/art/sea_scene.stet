@@ -1,4 +1,5 @@
-// The replay's picture, which depends only on the outing and the playhead.
+// The replay's picture, which depends only on the outing, its rival and the playhead.
+import browser
 import ./arrows { draw_forces }
 import ./board { draw_board }
 import ./brush { Brush, point, scatter }
@@ -10,10 +11,13 @@ import ./water {
 import ../camera { Camera }
 import ../outing { Outing, frame_number }
 import ../ride { sightings_a_second, standing }
+import ../rival { Rival }
 import ../vector { Vector }
 
 // Calm water is this share of the way down the picture.
 const calm_level = 0.8
+
+const ghost_opacity = 0.45
 
 // The camera follows where the board is on average, so that it doesn't jolt when the board does.
 pub fn sea_camera(outing: Outing, playhead: F64, size: Vector) -> Camera {
@@ -24,7 +28,7 @@ pub fn sea_camera(outing: Outing, playhead: F64, size: Vector) -> Camera {
   Camera { center: point(x, (calm_level - 0.5) * size.y / scale), scale, size }
 }
 
-pub fn draw_outing(brush: Brush, outing: Outing, playhead: F64, shows_forces: Bool) {
+pub fn draw_outing(brush: Brush, outing: Outing, rival: Rival?, playhead: F64, shows_forces: Bool) {
   camera = sea_camera(outing, playhead, brush.size)
   palette = palette_of(outing.beach)
   sea = outing.sea(playhead)
@@ -45,12 +49,11 @@ pub fn draw_outing(brush: Brush, outing: Outing, playhead: F64, shows_forces: Bo
     }
 
     draw_spray(brush, outing, playhead)
-    is_wincing = standing(outing.frame(number).sighting) is :nose_buried | :capsized
-    brush.placed(
-      pose.middle,
-      pose.pitch,
-      () => draw_board(brush, outing.design, pose.slide, is_wincing),
-    )
+    if rival is some(ghost) and not ghost.has_finished(number) {
+      draw_afloat(brush, ghost.outing, playhead, ghost_opacity)
+    }
+
+    draw_afloat(brush, outing, playhead, 1.0)
     draw_water(brush, camera, sea, palette, 0.33)
     draw_foam(brush, camera, sea)
     draw_sand(brush, camera, sea)
@@ -61,6 +64,15 @@ pub fn draw_outing(brush: Brush, outing: Outing, playhead: F64, shows_forces: Bo
         outing.frame(number).forces,
       )
     }
+  })
+}
+
+fn draw_afloat(brush: Brush, outing: Outing, playhead: F64, opacity: F64) {
+  pose = outing.pose(playhead)
+  is_wincing = standing(outing.frame(frame_number(playhead)).sighting) is :nose_buried | :capsized
+  brush.placed(pose.middle, pose.pitch, () => {
+    brush.pen.global_alpha = opacity
+    draw_board(brush, outing.design, pose.slide, is_wincing)
   })
 }
 

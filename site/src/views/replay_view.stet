@@ -11,7 +11,7 @@ import ../voyage { seconds_at }
 
 fn paint(brush: Brush, _seconds: F64) {
   if replay.outing is some(outing) {
-    draw_outing(brush, outing, replay.playhead, replay.shows_forces)
+    draw_outing(brush, outing, replay.rival, replay.playhead, replay.shows_forces)
   }
 }
 
@@ -26,6 +26,7 @@ pub view SeaStage(outing: Outing) {
       aria-label="The board in the sea at {outing.beach.label}"
       on.mount={await animate(element, paint)}
     ></canvas>
+    if replay.rival is some(rival) { <p class="lead">{rival.label(outing, replay.frame)}</p> }
     <div class="overlay">
       <p class="commentary" class.riding={outing.is_riding(replay.frame)}>
         {outing.commentary(replay.frame)}
