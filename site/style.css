@@ -168,6 +168,7 @@ canvas { display: block }
 .readings i { flex: none; width: 9px; height: 9px; border-radius: 50% }
 .readings b { margin-left: auto; font-variant-numeric: tabular-nums; font-weight: 600 }
 .key { margin: 0; font-size: 0.78rem; text-align: right }
+.key small { margin-right: 8px; font-size: inherit }
 .key span { padding: 0 6px; border-radius: 4px; background: #fff1b3 }
 .key span + span { background: #ffd9d2 }
 

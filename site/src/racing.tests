@@ -1,8 +1,10 @@
 // The rival, as the page shows it.
-import test_tabs { BrowserTab, css, open_tab, wait }
+import test_tabs { BrowserTab, TestColor, css, open_tab, wait }
+import ./art/chart { chart_point }
 import ./art/sea_scene { sea_camera }
 import ./bench { bench_camera }
 import ./design { Bend, Design }
+import ./gauges { Gauge, Trace }
 import ./outing { Outing }
 import ./try_list {
   choose_beach, daring_link, go_back, launch, long_link, new_tab, numbers, rows, skip,
@@ -313,5 +315,52 @@ test "a rival with a longer ride changes nothing of the replay's length, figures
     })
 
     expect views[0] == views[1]
+  }
+}
+
+// The color where one of the rival's values belongs, on a chart that's as long as my own replay.
+fn color_on_chart(
+  tab: BrowserTab,
+  trace: Trace,
+  mine: Outing,
+  frame: Int,
+  value: F64,
+) -> TestColor {
+  gauge = Gauge.all.first_where(it => it.traces().has(trace)) else panic("it has no chart")
+  chart = css("#chart-{gauge.name}")
+  box = tab.bounding_box(chart)
+  share_of_time = F64(frame) / F64(mine.last_frame())
+  pixel = chart_point(Vector { x: box.width, y: box.height }, gauge, share_of_time, value)
+  tab.color_at(chart, pixel.x, pixel.y)
+}
+
+test "the rival's lines are on my charts' scales, and stop where mine or its own replay does" {
+  set_time_limit(2m)
+  (mine, theirs) = (starter_outing(20), starter_outing(0))
+  (raced, alone) = (at_sea(20, after: [0]), at_sea(20, after: []))
+  last = theirs.last_frame()
+
+  // Each row has how far I've seen, a frame at which the two rides differ, and whether it's drawn.
+  for (seen, trace, frame, is_drawn) in [
+    (270, Trace.drag, 400, false),
+    (270, Trace.pitch, 400, false),
+    (900, Trace.skimming, 280, true),
+    (900, Trace.buoyancy, 290, true),
+    (900, Trace.drag, 400, true),
+    (900, Trace.pitch, 400, true),
+    (900, Trace.slope, 400, false),
+    (900, Trace.pitch, last - 3, true),
+    (900, Trace.pitch, last + 6, false),
+  ] {
+    colors = [raced, alone].map(tab => {
+      tab.type("Time", "{seen}")
+      wait(300ms)
+      color_on_chart(tab, trace, mine, frame, trace.value(theirs.frame(frame)))
+    })
+
+    expect (colors[0] != colors[1]) == is_drawn
+
+    // Every line of my own has less red or less green than this.
+    if is_drawn { expect colors[0].r > 140 and colors[0].g > 140 }
   }
 }

@@ -8,6 +8,9 @@ import ../vector { Vector }
 // The margin at the sides is half of a slider's thumb, so that a chart lines up with the one above.
 const margin = Vector { x: 8.0, y: 3.0 }
 
+// The opacity of a rival's lines, as the last two digits of a color.
+const faint = "59"
+
 pub fn chart_point(size: Vector, gauge: Gauge, share_of_time: F64, value: F64) -> Vector {
   inner = size - margin * 2.0
   margin + point(inner.x * share_of_time, inner.y * gauge.depth_of(value))
@@ -26,15 +29,35 @@ fn Plot.at(self, frame: Int, value: F64) -> Vector {
   chart_point(@brush.size, @gauge, F64(frame) / F64(max(@last_frame, 1)), value)
 }
 
+// A line goes as far as has been seen, unless its own replay ends sooner.
+fn Plot.points(self, trace: Trace, outing: Outing, seen: Int) -> List<Vector> {
+  List.filled_by(
+    min(seen, outing.last_frame()) + 1,
+    number => @at(number, trace.value(outing.frame(number))),
+  )
+}
+
 // Only the frames up to `seen` are drawn, so that the chart doesn't give the ending away.
-pub fn draw_chart(brush: Brush, gauge: Gauge, outing: Outing, frame: Int, seen: Int) {
+pub fn draw_chart(
+  brush: Brush,
+  gauge: Gauge,
+  outing: Outing,
+  rival: Outing?,
+  frame: Int,
+  seen: Int,
+) {
   plot = Plot { brush, gauge, last_frame: outing.last_frame() }
   plot.shade("#fff1b3", seen, number => outing.is_riding(number))
   plot.shade("#ffd9d2", seen, number => standing(outing.frame(number).sighting) == :nose_buried)
   plot.draw_scale()
+  if rival is some(other) {
+    for trace in gauge.traces().filter(it => it != :slope) {
+      brush.line(plot.points(trace, other, seen), "{trace.color}{faint}", 2.0)
+    }
+  }
+
   for trace in gauge.traces().reversed() {
-    points = List.filled_by(seen + 1, number => plot.at(number, trace.value(outing.frame(number))))
-    brush.line(points, trace.color, 2.0)
+    brush.line(plot.points(trace, outing, seen), trace.color, 2.0)
   }
 
   cursor = plot.at(frame, 0.0).x

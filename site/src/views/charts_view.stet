@@ -7,7 +7,9 @@ import ../outing { Outing }
 import ../replay
 
 fn paint(brush: Brush, gauge: Gauge) {
-  if replay.outing is some(outing) { draw_chart(brush, gauge, outing, replay.frame, replay.seen) }
+  if replay.outing is some(outing) {
+    draw_chart(brush, gauge, outing, replay.rival?.outing, replay.frame, replay.seen)
+  }
 }
 
 pub view Charts(outing: Outing) {
@@ -18,7 +20,10 @@ pub view Charts(outing: Outing) {
         <Chart gauge={gauge} last_frame={outing.last_frame()}/>
       </div>
     }
-    <p class="key"><span>"The ride"</span>" "<span>"Nose buried"</span></p>
+    <p class="key">
+      if replay.rival is some(rival) { <small>"The faint lines are try {rival.number}"</small> }
+      <span>"The ride"</span>" "<span>"Nose buried"</span>
+    </p>
   </section>
 }
 
