@@ -7,7 +7,7 @@ pub table Trace | label: Str | color: Literal {
   buoyancy      | "Buoyancy" | "#2f6fd6"
   drag          | "Force"    | "#d8432f"
   pitch         | "Board"    | "#7d45c7"
-  slope         | "Water"    | "#5b8a99"
+  slope         | "Water"    | "#6fd3e8"
 }
 
 // A chart runs from `low` to `high` at every beach, so that two rides can be compared by eye. It

@@ -287,6 +287,19 @@ test "the readings and the charts show a steady ride's forces, and nothing that'
   expect tab.texts(css(".readings b"))[3] == "{-steady.pose.pitch.to_degrees().round()}° nose down"
 }
 
+test "the balance chart shows both lines even where the board lies along the water" {
+  (tab, expected) = bent_starter_at_sea()
+  tab.type("Time", "700")
+  wait(300ms)
+
+  // In this frame they're less than a pixel apart.
+  calm = expected.frame(130)
+  expect calm.degrees_above_slope().abs() < 1.3
+  share = 130.0 / F64(expected.last_frame())
+  expect is_charted(tab, :balance, share, calm.pose.degrees(), (0x7d, 0x45, 0xc7))
+  expect is_charted(tab, :balance, share, calm.slope.to_degrees() + 3.0, (0x6f, 0xd3, 0xe8))
+}
+
 test "the charts are shaded for just the ride, and then for the buried nose" {
   tab = launched()
   expected = Outing(:cove, Design.starter())

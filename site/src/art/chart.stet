@@ -49,20 +49,27 @@ pub fn draw_chart(
   plot = Plot { brush, gauge, last_frame: outing.last_frame() }
   plot.shade("#fff1b3", seen, number => outing.is_riding(number))
   plot.shade("#ffd9d2", seen, number => standing(outing.frame(number).sighting) == :nose_buried)
+
+  // The board often lies along the water, so the water is a broad band that shows on both sides.
+  if gauge.traces().has(:slope) {
+    brush.line(plot.points(:slope, outing, seen), Trace.slope.color, 7.0)
+  }
+
   plot.draw_scale()
+  lines = gauge.traces().filter(trace => trace != :slope)
   if rival is some(other) {
-    for trace in gauge.traces().filter(it => it != :slope) {
+    for trace in lines {
       brush.line(plot.points(trace, other, seen), "{trace.color}{faint}", 2.0)
     }
   }
 
-  for trace in gauge.traces().reversed() {
+  for trace in lines.reversed() {
     brush.line(plot.points(trace, outing, seen), trace.color, 2.0)
   }
 
   cursor = plot.at(frame, 0.0).x
   brush.line([point(cursor, 0.0), point(cursor, brush.size.y)], ink, 1.0)
-  for trace in gauge.traces() {
+  for trace in lines {
     brush.disc(plot.at(frame, trace.value(outing.frame(frame))), 4.0, trace.color)
     brush.outline(1.5, white)
   }
