@@ -91,7 +91,7 @@ canvas { display: block }
 
 #bench { touch-action: none }
 #bench.can-grip { cursor: grab }
-.carried { position: fixed; z-index: 1; translate: -50% -50%; pointer-events: none; filter: drop-shadow(0 4px 3px #0004) }
+.carried { position: fixed; z-index: 2; translate: -50% -50%; pointer-events: none; filter: drop-shadow(0 4px 3px #0004) }
 .carried .item-icon { width: 110px; height: 80px }
 
 .tools { position: absolute; top: 10px; left: 10px; display: flex; flex-wrap: wrap; gap: 6px; pointer-events: none }
@@ -190,18 +190,23 @@ canvas { display: block }
   .page { grid-template-columns: minmax(0, 1fr); padding: 12px }
   h1 { font-size: 1.45rem }
 
-  [role="tablist"] { display: grid; grid-template-columns: repeat(5, minmax(0, 1fr)); gap: 4px; width: 100% }
-  [role="tab"] { align-content: space-between; padding: 5px 0 6px; font-size: 0.68rem; line-height: 1.15; white-space: normal }
+  [role="tablist"] { display: grid; grid-template-columns: repeat(5, auto); gap: 4px; width: 100% }
+  [role="tab"] { align-content: space-between; padding: 5px 3px 6px; font-size: 0.68rem; line-height: 1.15; white-space: normal }
   .pegs { gap: 1px }
-  .pegs .peg { width: 19px }
+  .pegs .peg { width: min(19px, 4.5vw) }
 
   .layout { grid-template-columns: minmax(0, 1fr); gap: 10px }
   .scene, .side-panel { display: contents }
   .framed, .transport, .basket, .item-settings, .result { order: -1 }
-  .launch { position: sticky; bottom: 10px; order: 1; box-shadow: 0 4px 14px #0004 }
+  .launch { position: sticky; z-index: 1; bottom: 10px; order: 1; box-shadow: 0 4px 14px #0004 }
   .item-settings, .result { min-height: 0 }
 
   .stage, #sea { height: auto; aspect-ratio: 5 / 4; max-height: 70dvh }
+
+  /* The picture is too small to spare its sky, so these buttons go below it. */
+  .tools { position: static; margin-top: 8px }
+  .tools button { box-shadow: inset 0 0 0 1.5px var(--edge) }
+
   .overlay { inset: auto 6px 6px }
   .lead { top: 6px; right: 6px }
   .overlay p, .lead { padding: 2px 8px; font-size: 0.7rem }

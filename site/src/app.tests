@@ -322,6 +322,32 @@ test "nothing spills off a phone, and the launch button is always in reach" {
   }
 }
 
+test "on a phone, no button lies over the board's picture" {
+  tab = open_tab("/?beach=cove&board=45~40~lively~jug.8.0")
+  tab.set_frame_rate(5)
+  tab.resize(390, each(664, 844))
+  tab.click("Tinker with this one instead")
+  tab.scroll_by(css("h1"), 0.0, -2000.0)
+  expect tab.is_visible("Rebuild the board you set aside")
+  for picture in ["#bench", "#sea"] {
+    for button in tab.bounding_boxes(css("button")) {
+      expect not button.overlaps(tab.bounding_box(css(picture)))
+    }
+
+    tab.click(css(".launch"))
+  }
+}
+
+test "on a phone, each beach's name is clear of its tab's edges" {
+  tab = open_tab("/")
+  tab.resize(each(390, 360), 800)
+  names = tab.bounding_boxes(css(".beach-name"))
+  expect names.size == 5 and not tab.overflows_horizontally(css("[role=tablist], .beach-name"))
+  for i, box in tab.bounding_boxes(css("[role=tab]")) {
+    expect box.x + 4.0 <= names[i].x and names[i].x + names[i].width <= box.x + box.width - 4.0
+  }
+}
+
 test "the keys put an item back and undo that, but don't change the board while it's at sea" {
   tab = open_tab("/")
   tab.click("Sliding iron, on the board")

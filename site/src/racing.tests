@@ -107,6 +107,19 @@ test "a thirteenth try drops the oldest that isn't the best, the dare's winner o
   expect rows(tab)[0].starts_with("Try 14, 6.0 m")
 }
 
+test "a full list fits a phone, and a wide window keeps the picture in view beside it" {
+  set_time_limit(2m)
+  tab = thirteenth_at_sea()
+  skip(tab)
+  tab.resize(1280, 800)
+  tab.click("Compare try 1")
+  expect tab.bounding_box(css("h1")).y < 0.0 and tab.bounding_box(css("#sea")).y >= 0.0
+  tab.resize(360, 700)
+  expect not tab.overflows_horizontally(css("html, .tries, .tries div"))
+  tab.click("Rebuild try 1")
+  expect tab.bounding_box(css("#bench")).y >= 0.0 and tab.value("Nose bend") == "11"
+}
+
 test "a try that's pinned before the result shows isn't the one that's dropped" {
   set_time_limit(2m)
   tab = thirteenth_at_sea()

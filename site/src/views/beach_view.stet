@@ -22,7 +22,7 @@ pub view BeachTabs() {
     on.select={go_to(value)}
   >
     view label(beach) {
-      {beach.label}
+      <span class="beach-name">{beach.label}</span>
       <span class="pegs" role="img" aria-label="{pegs_won(beach)} of 3 pegs">
         for peg in Peg.all { <ClothesPeg is_won={replay.logbook.has_won(beach, peg)}/> }
       </span>
