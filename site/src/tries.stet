@@ -180,7 +180,8 @@ fn longest(rows: [Try]) -> Int? { rows.min_by(row => (-row.centimeters, row.numb
 fn Try.wins_dare(self, beach: Beach) -> Bool { wins(beach, :dare, @design, @centimeters) }
 
 // A tab goes on listing a try that its launch has dropped, until the result shows. If that try is
-// pinned meanwhile, it's kept after all, and the next in line goes instead.
+// pinned meanwhile, it's kept after all, and the next in line goes instead. One that this list
+// never had is ignored.
 pub fn Tries.pin(edit self, beach: Beach, row: Try) {
   // Pinning a board that's listed changes nothing else.
   claim every number, listed in old @kept {

@@ -182,6 +182,14 @@ test "a tab that hasn't heard of another's launch still adds to it" {
   expect numbers(tab) == [3, 2, 1]
 }
 
+test "with no room to save, tries are still listed and numbered until the tab closes" {
+  tab = tab_with_old_best()
+  tab.set_storage_full(true)
+  try_noses(tab, [0, 8])
+  expect tab.texts(css("td.try-distance")) == ["36.2 m", "5.7 m", "35.1 m"]
+  expect numbers(tab) == [3, 2, 1]
+}
+
 test "if the saved tries can't be read, the best and the pegs are still there" {
   tab = new_tab()
   try_noses(tab, [0, 20])
