@@ -13,9 +13,9 @@ This is a web page written in Stet. Stet's pages are experimental, and this one 
 
 - **Build.** Drag a thing from the basket onto the board, or click it. Drag it off to put it back. The yellow handles bend the nose and open the legs, and the panel beside them does all of this by keyboard too. The bath test shows how the board comes to rest when it's set down gently in calm water. The jolt of a launch can still tip a tippy one.
 - **Launch.** Nobody steers, and nothing is random, so the same board at the same beach always gets the same ride.
-- **Watch.** The replay charts lift, drag and balance, and a tape measures the ride along the beach. Slow it down, or drag along a chart. A line that goes off its chart's scale runs along the edge, and the reading beside it stays true. At the end it says what went wrong and what to try.
+- **Watch.** The replay charts lift, drag and balance, and a tape measures the ride along the beach. On the Balance chart the water is a broad band, and the board a thin line. Slow it down, or drag along a chart. A line that goes off its chart's scale runs along the edge, and the reading beside it stays true. At the end it says what went wrong and what to try.
 - **Race a try.** Each beach lists your tries, and one of them rides beside you as a ghost. See "Tries and the rival" below.
-- **Win pegs.** Each of five beaches has two for distance and one for a dare. The browser keeps your board, your pegs and the best board for each beach. A tab in which you've changed the board or the beach keeps its own through a reload, and a new tab gets the last that was changed.
+- **Win pegs.** Each of five beaches has two for distance and one for a dare. The browser keeps your board, your pegs, your tries and the best board for each beach. A tab in which you've changed the board or the beach keeps its own through a reload, and a new tab gets the last that was changed.
 - **Share.** A ride's link plays it for a friend, and leaves their own board and pegs alone.
 - **Take a friend's board.** "Tinker with this one instead" sets your own aside, where it outlasts a reload and the tab. Whenever that one differs from the board on the line, the workshop offers "Rebuild the board you set aside". That's one step to undo, changes no beach, best or peg, and leaves it set aside too.
 
@@ -76,6 +76,9 @@ Each row's proofs hold for every input, unless it gives limits. The last column 
 | The basket | Each of the twelve things is on the board once or in the basket once. No two share a strap, the iron is on the flat of the deck, and only a tray or a scoop is tilted. A free strap that suits a thing is never refused. Attaching or removing one leaves the others alone, and tilting one moves nothing. The craft has one part for each, with that thing's mass and volume. | Where those parts are, their shapes, and the craft's totals. |
 | Pegs | A peg is won just by a ride that covers its distance, on a board that's as its dare asks. | That the distances and the dares' words are those in the table above, and that all fifteen can be won. |
 | The logbook | Entering a ride never shortens a best distance or takes away a peg, and adds just the pegs that the ride wins. A best distance keeps the board that rode it. Only a launch enters anything, and that's the beach, the board and the distance of an outing that was simulated. Opening a link enters nothing, and doesn't edit or save your board. | That a launch is entered and saved at all, and that what's saved comes back. That a friend's board wins nothing when it's moved to another beach. "Rebuild that board". |
+| The tries | A list has twelve tries at most, no board twice, and one pin at most, which is on a try that it has. Entering a listed board only moves it to the top. Any other gets the next number and goes on top. A launch drops a try only from a full list, and it's the one launched longest ago that isn't the best, the longest that wins the dare, or pinned. Pinning a listed try changes nothing else, and no pinning loses the longest ride or the longest that won the dare. What a launch enters is the board, the distance and the verdict of an outing that was simulated, and opening a link enters no launch. | That a launch is entered at all, and in its own beach's list. Saving, sharing between tabs, and when a row shows. That an old best becomes try 1. Keeping a dropped try that's pinned before the result, and which goes instead. What a row shows, and its buttons. |
+| The rival | Given a list and a board, it's the pinned try or else the newest, and never the board's own. There's one whenever another board is listed. Its outing is simulated from that try's board alone. Given two distances, the result's words subtract them as they're shown. Given a gap in centimeters, the label's words round it down, and say level, ahead or behind. | Which list, board and distances the page hands over, and when. Measuring the gap, and when the rival has finished. The ghost and the faint lines, and that they leave your own replay alone. |
+| The changes | They include every difference of nose, legs, thing, strap, tilt and spring that the rule above names, and nothing else. There are none just when two boards count as the same try. | Their order and their words, and that none comes twice. That boards which count as the same make the same craft. |
 | The board set aside | Given the board on the line and the one that's taken, the board that's kept is the one that the rule above names, exactly as it was. Only taking a friend's board sets one aside, and opening a link doesn't. | That the button hands over those two boards, that what's kept is saved and comes back, and the offer to rebuild it. |
 | The beach | The tape starts at the catch, and is given the length of the ride so far. Each number on it stands at that many meters. Each flag names the catch, a peg's distance or the ride's length, and stands at that place, except for the sign that points back to the finish. The finish is flagged once the ride is over, and never before. | Turning meters into pixels. That the tape, its numbers and the pegs' flags appear, and the flags' colors. |
 | The result | It says that a board toppled, flipped or buried its nose only if a frame of the replay has that. A ride that ends in the shallows is judged to have started late just if it's shorter than that beach's long ride, and otherwise to have ridden all the way in. No other voyage gets either verdict. | That it otherwise names the right cause. Where the shallows begin, and the words of each headline and its advice. |
@@ -84,9 +87,9 @@ Each row's proofs hold for every input, unless it gives limits. The last column 
 
 The proofs about a canvas stop at `Brush.label`, which hands the words to the browser. That last step is only tested: page tests read the pixels of the tape's 1 to 10, the distances on a peg's flag and the finish flag, and every chart's scale, so a digit that's painted as another is caught. They go by rough shapes, and need the system's font to be a plain sans-serif. The proofs about what the page does also assume Stet's experimental model of a page.
 
-A board that's read from the browser's storage is checked against rule 4 at run time, and the starter takes the place of one that breaks it. A saved logbook's distances and pegs are taken on trust.
+A board that's read from the browser's storage is checked against rule 4 at run time, and the starter takes the place of one that breaks it. A saved logbook's distances and pegs are taken on trust, and so are a saved try's distance and headline. If the saved tries can't be read, each beach starts again from its best.
 
-The rest is only tested. That includes the motion of the board and the iron, the commentary, links and saving. Page tests drag by mouse and by finger, interrupt and undo, and read back the figures and sample pixels of the board, the lit face, the tape, the flags, the arrows and the charts. That each place fits its list is tested against an allowance for each letter, since a test can't see where a list cuts its text off.
+The rest is only tested. That includes the motion of the board and the iron, the commentary, links and saving. Page tests drag by mouse and by finger, interrupt and undo, and read back the figures and sample pixels of the board, the lit face, the tape, the flags, the arrows, the ghost and the charts. That each place fits its list is tested against an allowance for each letter, since a test can't see where a list cuts its text off.
 
 ## The code
 
@@ -98,7 +101,8 @@ It's all in site/src.
 | sea, beaches, forces, motion, bath | The physics, at 600 steps a second, and where a board rests |
 | ride, voyage, verdict, outing, gauges | The judge, a whole voyage, and what's said about it |
 | goals, logbook, shelf, board_code, bench, camera | Pegs, best rides, the board that's set aside, links and the workshop's geometry |
+| tries, rival, changes | A beach's tries, the one that's raced, and what differs between two boards |
 | workshop, dragging, replay, progress, sharing, keys | The page's state. None of the files above has any |
 | app, views/, art/ | The markup, and the drawing on each canvas |
 
-The page uses Stet's look, icons, tabs, toasts, shortcuts and extra/undo. It doesn't use extra/sortable, which orders rows, or extra/gestures, which pans and zooms, since a drag here snaps a thing to a place in a drawing.
+The page uses Stet's look, icons, tabs, toasts, shortcuts, extra/undo and extra/data_table, whose rows are restyled to fit the side panel. It doesn't use extra/sortable, which orders rows, or extra/gestures, which pans and zooms, since a drag here snaps a thing to a place in a drawing.
