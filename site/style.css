@@ -73,7 +73,7 @@ canvas { display: block }
 .tries thead { position: absolute; width: 1px; height: 1px; overflow: hidden; clip-path: inset(50%) }
 .tries tbody tr { display: flex; flex-wrap: wrap; gap: 1px 8px; align-items: center; padding: 7px 2px 5px; border-top: 1px solid var(--rule); background: none }
 .tries tbody tr::after { content: ""; flex-basis: 100% }
-.tries td { display: flex; gap: 4px; align-items: center; height: auto; padding: 0; border: 0; color: var(--ink); background: none; font-size: 0.85rem; white-space: nowrap }
+.tries td { display: flex; gap: 4px; align-items: center; height: auto; padding: 0; border: 0; color: var(--ink); background: none; box-shadow: none; font-size: 0.85rem; white-space: nowrap }
 .tries .try-distance { font-size: 0.95rem; font-weight: 800; font-variant-numeric: tabular-nums }
 .tries .try-buttons { margin-left: auto }
 .tries .try-headline { order: 1; margin-right: auto; white-space: normal }
