@@ -15,6 +15,7 @@ This is a web page written in Stet. Stet's pages are experimental, and this one 
 - **Launch.** Nobody steers, and nothing is random, so the same board at the same beach always gets the same ride.
 - **Watch.** The replay charts lift, drag and balance, and a tape measures the ride along the beach. On the Balance chart the water is a broad band, and the board a thin line. Slow it down, or drag along a chart. A line that goes off its chart's scale runs along the edge, and the reading beside it stays true. At the end it says what went wrong and what to try.
 - **Race a try.** Each beach lists your tries, and one of them rides beside you as a ghost. See "Tries and the rival" below.
+- **Take back one change.** The workshop lists what's changed since that try. Press a change to take back that one alone.
 - **Win pegs.** Each of five beaches has two for distance and one for a dare. The browser keeps your board, your pegs, your tries and the best board for each beach. A tab in which you've changed the board or the beach keeps its own through a reload, and a new tab gets the last that was changed.
 - **Share.** A ride's link plays it for a friend, and leaves their own board and pegs alone.
 - **Take a friend's board.** "Tinker with this one instead" sets your own aside, where it outlasts a reload and the tab. Whenever that one differs from the board on the line, the workshop offers "Rebuild the board you set aside". That's one step to undo, changes no beach, best or peg, and leaves it set aside too.
@@ -62,6 +63,21 @@ A board's **rival** is the pinned try, or else the newest, always leaving out it
 - Its skimming, buoyancy, drag and pitch are faint lines on your charts, drawn no further than yours.
 - The result says how much further or shorter you rode, subtracting the distances as they're shown.
 - The result and the workshop list what's changed since: the nose, the legs, and then things in the basket's order. A tilt or the spring is named only for a thing that's on both boards.
+
+### Taking back one change
+
+In the workshop each change is a button, and in a result it's plain text. Pressing it takes back that change alone:
+
+- The nose, the legs, a tilt or the spring gets the value that it had in the rival.
+- A thing that was "added" goes back in the basket.
+- A thing that was "moved" returns to its strap in the rival, and keeps its present tilt or spring.
+- A thing that was "taken off" returns to its strap in the rival, with the tilt or the spring that it had there.
+
+It's one step to undo, and is saved like any other edit. The rival is then chosen as always, so the list may turn to another try, or go. It never adds, drops or alters a try, a pin, a best, a peg or the board that's set aside.
+
+**If another thing is on that strap now, nothing changes,** and a notice names the thing and the strap. A strap holds one thing, and clearing it would alter something that the change doesn't name. So of two things that have swapped straps, one has to be moved or put back by hand first.
+
+A press leaves the same thing selected, and ends any drag, as a shortcut does. A double-click is one press, since the next change slides under the mouse.
 
 ## What's proved, and what's only tested
 
