@@ -1,6 +1,6 @@
-// What differs between two boards, and the words for it.
+// What differs between two boards, the words for it, and how to take one difference back.
 import ./basket { Item }
-import ./design { Bend, Design, Spread, Spring, Tilt }
+import ./design { Bend, Design, Fitting, Spot, Spread, Spring, Tilt }
 
 pub type Change =
   | nose(from: Bend, to: Bend)
@@ -101,4 +101,79 @@ pub fn Change.words(self) -> Text {
     :tilt(item, from, to) => "{item.label} tilt {from}° → {to}°"
     :spring(from, to) => "Spring {from.name} → {to.name}"
   }
+}
+
+// An item can't return to its strap, since another thing is on it.
+pub data StrapTaken { item: Item, spot: Spot, holder: Item }
+
+// Takes back one of the changes that the board has had since `before`.
+pub fn take_back(edit board: Design, change: Change, before: Design) {
+  spec is_listed = is_true(change, before, old board)
+
+  // It's refused just when another thing is on the strap that's needed, and then nothing changes.
+  claim fails
+    == (change is :moved(item) | :taken_off(item) and any other, fitting in old board.fittings {
+      other != item and fitting.spot == before.fittings.get(item)?.spot
+    })
+
+  claim if fails { identical(board, old board) }
+
+  // What it names is as it was in the try, but a thing that was moved keeps its present tilt.
+  claim if is_listed and succeeds {
+    match change {
+      :nose(_, _) => board.nose == before.nose
+      :legs(_, _) => board.legs == before.legs
+      :added(item) => not board.has(item)
+      :taken_off(item) => board.fittings.get(item) == before.fittings.get(item)
+        and (item != :iron or board.spring == before.spring)
+      :moved(item) => board.fittings.get(item)?.spot == before.fittings.get(item)?.spot
+        and board.fittings.get(item)?.tilt == old board.fittings.get(item)?.tilt
+      :tilt(item, _, _) => board.fittings.get(item)?.tilt == before.fittings.get(item)?.tilt
+        and board.fittings.get(item)?.spot == old board.fittings.get(item)?.spot
+      :spring(_, _) =>
+        board.spring == before.spring and board.fittings.get(:iron) == old board.fittings.get(:iron)
+    }
+  }
+
+  // Nothing else is altered.
+  claim board.nose == old board.nose or change is :nose(_, _)
+  claim board.legs == old board.legs or change is :legs(_, _)
+  claim board.spring == old board.spring or change is :spring(_, _) | :taken_off(:iron)
+  claim every item: Item {
+    board.fittings.get(item) == old board.fittings.get(item) or thing_in(change) == item
+  }
+
+  // Someone who's hunting for the change that spoiled a ride loses no other, and gains none.
+  claim if is_listed and succeeds {
+    every other: Change {
+      is_true(other, before, board) == (other != change and is_true(other, before, old board))
+    }
+  }
+
+  match change {
+    :nose(from, _) => board.nose = from
+    :legs(from, _) => board.legs = from
+    :added(item) => board.detach(item)
+    :taken_off(item) => {
+      was = fitting_in(before, item)
+      return_to(edit board, item, was.spot)
+      board.tilt(item, was.tilt)
+      if item == :iron { board.spring = before.spring }
+    }
+    :moved(item) => return_to(edit board, item, fitting_in(before, item).spot)
+    :tilt(item, from, _) => board.tilt(item, from)
+    :spring(from, _) => board.spring = from
+  }
+}
+
+fn fitting_in(before: Design, item: Item) -> Fitting {
+  before.fittings.get(item) else panic("a thing that was moved or taken off had a strap")
+}
+
+fn return_to(edit board: Design, item: Item, spot: Spot) {
+  for holder, fitting in board.fittings {
+    if holder != item and fitting.spot == spot { fail StrapTaken { item, spot, holder } }
+  }
+
+  board.attach(item, spot)
 }
