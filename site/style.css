@@ -33,7 +33,7 @@ h2 { margin: 0; font-size: 1rem; font-weight: 700 }
 hgroup p { margin: 2px 0 0; font-size: 0.88rem }
 
 .layout { display: grid; grid-template-columns: minmax(0, 1fr) 320px; gap: 16px; align-items: start; margin: 0; padding: 0 }
-.scene, .side-panel { display: grid; grid-template-columns: minmax(0, 1fr); gap: 10px }
+.scene, .side-panel, .findings { display: grid; grid-template-columns: minmax(0, 1fr); gap: 10px }
 
 /* The picture stays in view beside a long list of tries. */
 .scene { position: sticky; top: 10px; z-index: 1 }
@@ -83,9 +83,21 @@ canvas { display: block }
 .tries [aria-pressed="true"] { background: var(--sunny); box-shadow: inset 0 0 0 1.5px var(--ink) }
 
 .changes ul { display: flex; flex-wrap: wrap; gap: 3px; margin: 4px 0 0; padding: 0; list-style: none }
-.changes li { margin: 0; padding: 1px 6px; border-radius: 6px; background: #f4ead0; font-size: 0.8rem; line-height: 1.35 }
+.changes li { display: flex; margin: 0; font-size: 0.8rem; line-height: 1.35 }
+.result .changes li { padding: 1px 6px; border-radius: 6px; background: #f4ead0 }
+.changes .heading { flex-wrap: wrap; row-gap: 0 }
+.changes small { font-size: 0.75rem }
+.changes button { min-height: 0; padding: 1px 5px; border: 1px solid #a87400; border-radius: 6px; background: #fff6cf; box-shadow: 0 1px 0 #a87400; font-size: 0.75rem; line-height: 1.25; cursor: pointer }
+.changes button:active { background: var(--sunny); box-shadow: none }
+@media (hover: hover) { .changes button:hover { background: var(--sunny) } }
 .card .margin { margin-top: 2px; padding-top: 6px; border-top: 1.5px solid var(--edge); font-weight: 700 }
 .result .changes h2 { font-size: 0.88rem; font-weight: 400 }
+
+/* Only a long list has to be packed tight to stay in view. */
+@media (min-width: 861px) {
+  .findings ul:not(:has(> :nth-child(9))) { gap: 5px }
+  .findings ul:not(:has(> :nth-child(9))) button { min-height: 28px; padding-inline: 8px; font-size: 0.8rem }
+}
 
 /* The workshop */
 
@@ -206,6 +218,10 @@ canvas { display: block }
   /* The picture is too small to spare its sky, so these buttons go below it. */
   .tools { position: static; margin-top: 8px }
   .tools button { box-shadow: inset 0 0 0 1.5px var(--edge) }
+
+  /* Each change is big enough for a finger. */
+  .findings ul { gap: 7px 6px }
+  .changes button { min-height: 36px; padding-inline: 10px; font-size: 0.85rem }
 
   .overlay { inset: auto 6px 6px }
   .lead { top: 6px; right: 6px }

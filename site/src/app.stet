@@ -91,8 +91,11 @@ view Page() {
             <Result outing={outing}/>
           } else {
             <Settings/>
-            <WorkshopChanges/>
-            <BathTest/>
+            // This takes the focus when the last change is taken back, and its card goes.
+            <div class="findings" tabindex="-1">
+              <WorkshopChanges/>
+              <BathTest/>
+            </div>
           }
           <Goals/>
           <TryList/>

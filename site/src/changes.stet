@@ -103,8 +103,8 @@ pub fn Change.words(self) -> Text {
   }
 }
 
-// An item can't return to its strap, since another thing is on it.
-pub data StrapTaken { item: Item, spot: Spot, holder: Item }
+// A thing can't return to its strap, since another is on it.
+pub data StrapTaken { spot: Spot, holder: Item }
 
 // Takes back one of the changes that the board has had since `before`.
 pub fn take_back(edit board: Design, change: Change, before: Design) {
@@ -172,7 +172,7 @@ fn fitting_in(before: Design, item: Item) -> Fitting {
 
 fn return_to(edit board: Design, item: Item, spot: Spot) {
   for holder, fitting in board.fittings {
-    if holder != item and fitting.spot == spot { fail StrapTaken { item, spot, holder } }
+    if holder != item and fitting.spot == spot { fail StrapTaken { spot, holder } }
   }
 
   board.attach(item, spot)

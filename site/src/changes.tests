@@ -85,13 +85,11 @@ test "a thing that was taken off returns with its old tilt or spring, and one th
 test "a thing can't return to a strap that another has taken, even if the two have swapped" {
   before = "0~0~stiff~duck.1.0~iron.3.0"
   expect without("Sliding iron taken off", before, "0~0~slack~brick.3.0") fails StrapTaken {
-    item: :iron,
     spot: :deck(3),
     holder: :brick,
   }
 
   expect without("Rubber duck moved", before, "0~0~stiff~duck.3.0~iron.1.0") fails StrapTaken {
-    item: :duck,
     spot: :deck(1),
     holder: :iron,
   }
@@ -104,7 +102,9 @@ test "each change that's taken back leaves the rest listed, in order" (one: Plan
     (was, listed) = (board, changes(before, board))
     take_back(edit board, change, before) catch taken {
       expect board == was and board.fittings.get(taken.holder)?.spot == taken.spot
-      expect taken.holder != taken.item and before.fittings.get(taken.item)?.spot == taken.spot
+      expect change is :moved(item) | :taken_off(item)
+        and item != taken.holder
+        and before.fittings.get(item)?.spot == taken.spot
       continue
     }
 

@@ -14,11 +14,13 @@ import ./vector { Vector }
 
 with test_tabs
 
-fn changes(tab: BrowserTab) -> List<Text> { tab.texts(css(".changes h2, .changes li")) }
+pub fn changes(tab: BrowserTab) -> List<Text> { tab.texts(css(".changes h2, .changes li")) }
 
-fn result(tab: BrowserTab) -> List<Text> { tab.texts(css(".distance, .margin")) }
+pub fn result(tab: BrowserTab) -> List<Text> { tab.texts(css(".distance, .margin")) }
 
-fn pins(tab: BrowserTab) -> List<Text> { tab.texts(css("tr:has([aria-pressed=true]) .try-number")) }
+pub fn pins(tab: BrowserTab) -> List<Text> {
+  tab.texts(css("tr:has([aria-pressed=true]) .try-number"))
+}
 
 test "the result and the workshop compare a board with the newest try, or the pinned one" {
   set_time_limit(2m)

@@ -33,7 +33,7 @@ pub fn rows(tab: BrowserTab) -> List<Text> {
   cells.chunks(3).map(row => row.join(", "))
 }
 
-fn pegs_of(tab: BrowserTab, position: Int) -> List<Text> {
+pub fn pegs_of(tab: BrowserTab, position: Int) -> List<Text> {
   tab.texts(css("tbody tr:nth-child({position}) .try-pegs span"))
 }
 

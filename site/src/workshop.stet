@@ -3,6 +3,7 @@ import extra/undo
 import ./progress
 import ./basket { Item }
 import ./bench { usual_spot }
+import ./changes { Change }
 import ./craft { Craft }
 import ./design { Bend, Design, Spot, Spread, Spring, Tilt }
 
@@ -59,6 +60,13 @@ pub fn pick(item: Item) {
 }
 
 pub fn replace_design(other: Design) { change((edit it) => it = other) }
+
+// Takes back one of the changes since a try's board. It fails if a strap that it needs is taken.
+pub fn take_back(unwanted: Change, before: Design) {
+  var changed = copy @design
+  changes.take_back(edit changed, unwanted, before)
+  replace_design(changed)
+}
 
 // Puts a friend's board on the line. The one that it replaces is saved first.
 pub fn adopt(taken: Design) {

@@ -1,8 +1,11 @@
 // What has changed since a board's rival.
-import ../changes { changes }
+import widgets/toasts
+import ../bench { spot_name }
+import ../changes { Change, StrapTaken, changes }
 import ../design { Design }
 import ../dragging
 import ../progress
+import ../workshop
 
 pub view Changes(number: Int, before: Design, after: Design) {
   <div class="changes">
@@ -15,9 +18,52 @@ pub view Changes(number: Int, before: Design, after: Design) {
 
 // Like the bath test, this follows a drag that hasn't been let go yet.
 pub view WorkshopChanges() {
+  // The board is all that's saved, so no try, pin, best, peg or board that's set aside is touched.
+  claim never uses Storage.set except [progress.save_design]
+
+  fn press(change: Change, before: Design, click: PointerEvent) {
+    // The second half of a double-click lands on whichever change has slid under the mouse.
+    if click.click_count > 1 and not click.touch { return }
+
+    // A drag would otherwise be dropped on a board that has changed.
+    dragging.cancel()
+    explain.stop()
+    workshop.take_back(change, before) catch taken { explain(taken) }
+  }
+
+  // There's one notice at a time, since a pile of them would cover the list.
+  action explain(taken: StrapTaken) {
+    restart if running
+
+    text = "{taken.holder.label} is on that strap ({spot_name(taken.spot)}). Move it first."
+    if await toasts.show_with_button(text, "Select it", kind: :warning) {
+      workshop.select(taken.holder)
+    }
+  }
+
   if progress.tries.rival(dragging.preview) is some(rival) {
-    <section class="card" aria-label="What's changed">
-      <Changes number={rival.number} before={rival.design} after={dragging.preview}/>
+    // The card takes the focus from a button that goes. Each try has its own buttons, so that a key
+    // that's held down can't go on to take back the next try's change.
+    <section class="card" aria-label="What's changed" tabindex="-1">
+      <div class="changes" key={rival.number}>
+        <div class="heading">
+          <h2>"Since try {rival.number}"</h2>
+          <small id="changes-hint">"Press one to take it back."</small>
+        </div>
+        <ul>
+          for change in changes(rival.design, dragging.preview) key change.words() {
+            <li>
+              <button
+                class="plain"
+                aria-describedby="changes-hint"
+                on.click={press(change, rival.design, event)}
+              >
+                {change.words()}
+              </button>
+            </li>
+          }
+        </ul>
+      </div>
     </section>
   }
 }
