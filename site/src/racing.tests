@@ -200,7 +200,7 @@ test "what's changed follows a drag, and goes back if the drag is given up" {
 }
 
 // The whole basket, with each thing this many straps along, and all else set by that too.
-fn laden_code(shift: Int, spring: Str) -> Text {
+pub fn laden_code(shift: Int, spring: Str) -> Text {
   names = "iron jug softener lemonade milk duck brick sock tea_tray baking_sheet dustpan saucepan"
   var code = "{shift - 10}~{shift + 39}~{spring}"
   for i, name in names.split(' ').list() {

@@ -1,7 +1,9 @@
 // Taking back one change, as the page does it.
 import test_tabs { BrowserTab, css, open_blank_tab, role }
-import ./racing { changes, pins, result }
+import ./bench { bench_camera }
+import ./racing { changes, laden_code, pins, result }
 import ./try_list { go_back, launch, new_tab, numbers, pegs_of, skip, take_and_launch, try_noses }
+import ./vector { Vector }
 
 with test_tabs
 
@@ -165,4 +167,107 @@ test "a thing whose strap is taken stays where it is, with a notice and no step 
   expect not tab.is_visible(notice)
   tab.click("Sliding iron taken off")
   expect changes(tab) == []
+}
+
+test "taking back a setting is its own step to undo, even while its slider is in hand" {
+  tab = after_try_at_mangle()
+  tab.click("Tea tray, on the board")
+  (slider, was, words) = each(
+    ("Nose bend", "20", "Nose 20° → 12°"),
+    ("Legs open", "20", "Legs 20° → 12°"),
+    ("Tilt", "5", "Tea tray tilt 5° → 12°"),
+  )
+  tab.type(slider, "12")
+  tab.click(words)
+  expect tab.value(slider) == was
+  tab.press("ctrl+z")
+  expect tab.value(slider) == "12"
+  tab.press("ctrl+z")
+  expect tab.value(slider) == was
+}
+
+test "a double-click takes back one change, and not the one that slides under the mouse" {
+  tab = with_two_changes(new_tab())
+  tab.resize(1280, 800)
+  tab.double_click("Nose 0° → 20°")
+  expect changes(tab) == ["Since try 1", "Tea tray added"]
+}
+
+test "a second Enter doesn't take back the same words of the next try" {
+  tab = new_tab()
+  for place in ["Beneath, at the tail", "Beneath, in the middle"] {
+    tab.click("Detergent jug, on the board")
+    tab.type("Place", place)
+    launch(tab)
+    go_back(tab)
+  }
+
+  expect changes(tab) == ["Since try 1", "Detergent jug moved"]
+  tab.press_in("Detergent jug moved", "enter")
+  tab.press("enter")
+  expect changes(tab) == ["Since try 2", "Detergent jug moved"]
+  expect tab.value("Place") == "Beneath, at the tail"
+}
+
+test "a press in the middle of a drag ends the drag, and changes nothing else" {
+  tab = with_two_changes(new_tab())
+  box = tab.bounding_box(css("#bench"))
+  strap =
+    bench_camera(Vector { x: box.width, y: box.height }).to_pixels(Vector { x: 0.16, y: 0.12 })
+  tab.hover("Rubber duck")
+  tab.pointer_down()
+  tab.point_at(css("#bench"), strap.x, strap.y)
+  expect changes(tab).has("Rubber duck added")
+  tab.press_in("Tea tray added", "enter")
+  tab.pointer_up()
+  expect changes(tab) == ["Since try 1", "Nose 0° → 20°"]
+}
+
+fn all_but_the_board(tab: BrowserTab) -> List<Text?> {
+  ["tries", "logbook", "shelf"].map(name => tab.stored(:local, "ironing-board.{name}"))
+}
+
+test "taking changes back leaves the tries, the pin, the logbook, the shelf and another tab alone" {
+  tab = after_try_at_mangle()
+  tab.click("Compare try 1")
+  other = new_tab()
+  other.type("Nose bend", "5")
+  tab.click("Strip it")
+  saved = all_but_the_board(tab)
+  expect saved.all(it => it is not none)
+  for words in changes(tab)[1..] {
+    tab.click(words)
+    expect all_but_the_board(tab) == saved
+  }
+
+  // Each tab takes back from its own board.
+  expect changes(tab) == [] and changes(other) == ["Since try 1", "Nose 20° → 5°"]
+  other.type("Legs open", "0")
+  other.click("Nose 20° → 5°")
+  tab.reload()
+  expect changes(tab) == [] and changes(other) == ["Since try 1", "Legs 20° → 0°"]
+}
+
+test "at 1280 by 800, the list with the most and the widest buttons is in view" {
+  tab = open_blank_tab()
+
+  // A touch screen makes the controls above the list taller.
+  if each(false, true) { tab.add_touch_screen() }
+  tab.resize(1280, 800)
+  tab.set_frame_rate(5)
+  take_and_launch(tab, "/?beach=cove&board={laden_code(0, "lively")}")
+  tilted = "tea_tray.9.-19~baking_sheet.10.-19~dustpan.11.-19~saucepan.12.-19"
+  tab.visit("/?beach=cove&board=-9~40~slack~iron.1.0~{tilted}")
+  tab.click("Tinker with this one instead")
+  for label in ["Sliding iron", "Dustpan"] {
+    tab.click("{label}, on the board")
+    boxes = tab.bounding_boxes(css(".changes button"))
+    expect boxes.size == 19 and tab.bounding_box(css("h1")).y >= 0.0
+    for box in boxes {
+      expect box.y + box.height <= 800.0 and box.x + box.width <= 1280.0
+    }
+  }
+
+  tab.resize(390, 800)
+  expect not tab.overflows_horizontally(css("html, .changes"))
 }
