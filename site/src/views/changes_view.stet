@@ -21,10 +21,7 @@ pub view WorkshopChanges() {
   // The board is all that's saved, so no try, pin, best, peg or board that's set aside is touched.
   claim never uses Storage.set except [progress.save_design]
 
-  fn press(change: Change, before: Design, click: PointerEvent) {
-    // The second half of a double-click lands on whichever change has slid under the mouse.
-    if click.click_count > 1 and not click.touch { return }
-
+  fn press(change: Change, before: Design) {
     // A drag would otherwise be dropped on a board that has changed.
     dragging.cancel()
     explain.stop()
@@ -56,7 +53,7 @@ pub view WorkshopChanges() {
               <button
                 class="plain"
                 aria-describedby="changes-hint"
-                on.click={press(change, rival.design, event)}
+                on.click={press(change, rival.design)}
               >
                 {change.words()}
               </button>
