@@ -75,9 +75,9 @@ In the workshop each change is a button, and in a result it's plain text. Pressi
 
 It's one step to undo, and is saved like any other edit. The rival is then chosen as always, so the list may turn to another try, or go. It never adds, drops or alters a try, a pin, a best, a peg or the board that's set aside.
 
-**If another thing is on that strap now, nothing changes,** and a notice names the thing and the strap. A strap holds one thing, and clearing it would alter something that the change doesn't name. So of two things that have swapped straps, one has to be moved or put back by hand first.
+**If another thing is on that strap now, nothing changes,** and a notice names the thing and the strap, and offers to select that thing. A strap holds one thing, and clearing it would alter something that the change doesn't name. So of two things that have swapped straps, one has to be moved or put back by hand first.
 
-A press leaves the same thing selected, and ends any drag, as a shortcut does. A double-click is one press, since the next change slides under the mouse.
+A press leaves the same thing selected, and ends any drag, as a shortcut does. A double click or tap is one press, since the next change slides into its place.
 
 ## What's proved, and what's only tested
 
@@ -95,6 +95,7 @@ Each row's proofs hold for every input, unless it gives limits. The last column 
 | The tries | A list has twelve tries at most, no board twice, and one pin at most, which is on a try that it has. Entering a listed board only moves it to the top. Any other gets the next number and goes on top. A launch drops a try only from a full list, and it's the one launched longest ago that isn't the best, the longest that wins the dare, or pinned. Pinning a listed try changes nothing else, and no pinning loses the longest ride or the longest that won the dare. What a launch enters is the board, the distance and the verdict of an outing that was simulated, and opening a link enters no launch. | That a launch is entered at all, and in its own beach's list. Saving, sharing between tabs, and when a row shows. That an old best becomes try 1. Keeping a dropped try that's pinned before the result, and which goes instead. What a row shows, and its buttons. |
 | The rival | Given a list and a board, it's the pinned try or else the newest, and never the board's own. There's one whenever another board is listed. Its outing is simulated from that try's board alone. Given two distances, the result's words subtract them as they're shown. Given a gap in centimeters, the label's words round it down, and say level, ahead or behind. | Which list, board and distances the page hands over, and when. Measuring the gap, and when the rival has finished. The ghost and the faint lines, and that they leave your own replay alone. |
 | The changes | They include every difference of nose, legs, thing, strap, tilt and spring that the rule above names, and nothing else. There are none just when two boards count as the same try. | Their order and their words, and that none comes twice. That boards which count as the same make the same craft. |
+| Taking back | Given a board, a try's board and a change that's listed between them, what the change names becomes as the rules above say, and nothing else on the board is altered. That change is then no longer a difference from that try, and every other still is, with no new one. It's refused just when another thing is on the strap, and the board is then as it was. The card's buttons write to storage only by the function that saves the board, so they save no try, pin, best, peg or board set aside. | That a button hands over its own change and the rival's board, and that a press never panics. Undo, the focus, and that the board is saved in its own place. The notice, and which thing it names. That the longest list is in view. |
 | The board set aside | Given the board on the line and the one that's taken, the board that's kept is the one that the rule above names, exactly as it was. Only taking a friend's board sets one aside, and opening a link doesn't. | That the button hands over those two boards, that what's kept is saved and comes back, and the offer to rebuild it. |
 | The beach | The tape starts at the catch, and is given the length of the ride so far. Each number on it stands at that many meters. Each flag names the catch, a peg's distance or the ride's length, and stands at that place, except for the sign that points back to the finish. The finish is flagged once the ride is over, and never before. | Turning meters into pixels. That the tape, its numbers and the pegs' flags appear, and the flags' colors. |
 | The result | It says that a board toppled, flipped or buried its nose only if a frame of the replay has that. A ride that ends in the shallows is judged to have started late just if it's shorter than that beach's long ride, and otherwise to have ridden all the way in. No other voyage gets either verdict. | That it otherwise names the right cause. Where the shallows begin, and the words of each headline and its advice. |
@@ -117,7 +118,7 @@ It's all in site/src.
 | sea, beaches, forces, motion, bath | The physics, at 600 steps a second, and where a board rests |
 | ride, voyage, verdict, outing, gauges | The judge, a whole voyage, and what's said about it |
 | goals, logbook, shelf, board_code, bench, camera | Pegs, best rides, the board that's set aside, links and the workshop's geometry |
-| tries, rival, changes | A beach's tries, the one that's raced, and what differs between two boards |
+| tries, rival, changes | A beach's tries, the one that's raced, what differs between two boards, and taking one difference back |
 | workshop, dragging, replay, progress, sharing, keys | The page's state. None of the files above has any |
 | app, views/, art/ | The markup, and the drawing on each canvas |
 
