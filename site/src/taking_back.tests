@@ -169,6 +169,15 @@ test "a thing whose strap is taken stays where it is, with a notice and no step 
   expect changes(tab) == []
 }
 
+test "the notice goes when the board is changed by hand, or launched" {
+  tab = new_tab()
+  try_noses(tab, [0])
+  for button in ["Strip it", "Doorstop brick", "Sliding iron taken off"] { tab.click(button) }
+  expect tab.is_visible("Select it")
+  tab.click(each("Put back", "Put it in the sea"))
+  expect not tab.is_visible("Select it")
+}
+
 test "taking back a setting is its own step to undo, even while its slider is in hand" {
   tab = after_try_at_mangle()
   tab.click("Tea tray, on the board")

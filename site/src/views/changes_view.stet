@@ -5,6 +5,7 @@ import ../changes { Change, StrapTaken, changes }
 import ../design { Design }
 import ../dragging
 import ../progress
+import ../replay
 import ../workshop
 
 pub view Changes(number: Int, before: Design, after: Design) {
@@ -16,6 +17,23 @@ pub view Changes(number: Int, before: Design, after: Design) {
   </div>
 }
 
+// There's one notice at a time, since a pile of them would cover the list.
+action explain(taken: StrapTaken) {
+  restart if running
+
+  text = "{taken.holder.label} is on that strap ({spot_name(taken.spot)}). Move it first."
+  if await toasts.show_with_button(text, "Select it", kind: :warning) {
+    workshop.select(taken.holder)
+  }
+}
+
+// The notice is out of date once the board has been changed or launched.
+task withdraw_notice {
+  restart on workshop.design, replay.outing is none
+
+  explain.stop()
+}
+
 // Like the bath test, this follows a drag that hasn't been let go yet.
 pub view WorkshopChanges() {
   // The board is all that's saved, so no try, pin, best, peg or board that's set aside is touched.
@@ -24,18 +42,7 @@ pub view WorkshopChanges() {
   fn press(change: Change, before: Design) {
     // A drag would otherwise be dropped on a board that has changed.
     dragging.cancel()
-    explain.stop()
     workshop.take_back(change, before) catch taken { explain(taken) }
-  }
-
-  // There's one notice at a time, since a pile of them would cover the list.
-  action explain(taken: StrapTaken) {
-    restart if running
-
-    text = "{taken.holder.label} is on that strap ({spot_name(taken.spot)}). Move it first."
-    if await toasts.show_with_button(text, "Select it", kind: :warning) {
-      workshop.select(taken.holder)
-    }
   }
 
   if progress.tries.rival(dragging.preview) is some(rival) {
