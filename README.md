@@ -81,28 +81,28 @@ A press leaves the same thing selected, and ends any drag, as a shortcut does. A
 
 ## What's proved, and what's only tested
 
-Each row's proofs hold for every input, unless it gives limits. The last column says where they stop.
+A proof holds for every input, unless its row gives limits. But it covers a rule, and not how the page uses it. **In every row, it's only tested that the rule is given the right board, beach or moment, and that its answer is what's shown or saved.** The last column has the other gaps.
 
 | | Proved | Only tested |
 |-|-|-|
-| Buoyancy | A part that's clear of the water gets no buoyancy, lift or drag. A part's wet share is between none and all, and grows in proportion to its depth. Its buoyancy comes from the weight of that share of its volume, leans downhill, and never lifts more than its whole volume could. All but the first sentence allow for rounding, and cover parts from 1 mm to 5 m and up to 100 liters, on slopes of up to 10 in 1. | That real parts and waves are within those limits. How far a part reaches when it's neither along the surface nor on end. That the simulation gives each part the water at its own place, and adds up their forces. |
-| Lift | A part that's carried along with the water gets no lift. Two speeds through the water that are the same give the same forces, whatever the current. | That lift grows with speed, and by how much. That the simulation gives each part its own speed. |
-| The judge | In every frame of the ride that's scored, the measurements meet rule 3 for one and the same wave. The ride lasts a second or more, and the distance is from its first frame to its last. No ride in the replay is missed or is longer. A distance is written rounded down. | When a voyage ends, and so which frames there are to judge. |
-| What the judge is told | Each frame's place and nose depth are those of its pose, in that beach's sea at that frame's time, to the nearest centimeter, and it's upright just when that pose is. A face has the number, crest, foot and speed of a wave that's there and at least 5 cm high. The search for a face never overlooks such a wave when its crest is nearer than any other. | The shape of the surface, and that it slopes just where the face is. Where a pose puts the nose. That the judged speed is the one at which the frames move, and that a board on a face is always given it. |
-| The basket | Each of the twelve things is on the board once or in the basket once. No two share a strap, the iron is on the flat of the deck, and only a tray or a scoop is tilted. A free strap that suits a thing is never refused. Attaching or removing one leaves the others alone, and tilting one moves nothing. The craft has one part for each, with that thing's mass and volume. | Where those parts are, their shapes, and the craft's totals. |
-| Pegs | A peg is won just by a ride that covers its distance, on a board that's as its dare asks. | That the distances and the dares' words are those in the table above, and that all fifteen can be won. |
-| The logbook | Entering a ride never shortens a best distance or takes away a peg, and adds just the pegs that the ride wins. A best distance keeps the board that rode it. Only a launch enters anything, and that's the beach, the board and the distance of an outing that was simulated. Opening a link enters nothing, and doesn't edit or save your board. | That a launch is entered and saved at all, and that what's saved comes back. That a friend's board wins nothing when it's moved to another beach. "Rebuild that board". |
-| The tries | A list has twelve tries at most, no board twice, and one pin at most, which is on a try that it has. Entering a listed board only moves it to the top. Any other gets the next number and goes on top. A launch drops a try only from a full list, and it's the one launched longest ago that isn't the best, the longest that wins the dare, or pinned. Pinning a listed try changes nothing else, and no pinning loses the longest ride or the longest that won the dare. What a launch enters is the board, the distance and the verdict of an outing that was simulated, and opening a link enters no launch. | That a launch is entered at all, and in its own beach's list. Saving, sharing between tabs, and when a row shows. That an old best becomes try 1. Keeping a dropped try that's pinned before the result, and which goes instead. What a row shows, and its buttons. |
-| The rival | Given a list and a board, it's the pinned try or else the newest, and never the board's own. There's one whenever another board is listed. Its outing is simulated from that try's board alone. Given two distances, the result's words subtract them as they're shown. Given a gap in centimeters, the label's words round it down, and say level, ahead or behind. | Which list, board and distances the page hands over, and when. Measuring the gap, and when the rival has finished. The ghost and the faint lines, and that they leave your own replay alone. |
-| The changes | They include every difference of nose, legs, thing, strap, tilt and spring that the rule above names, and nothing else. There are none just when two boards count as the same try. | Their order and their words, and that none comes twice. That boards which count as the same make the same craft. |
-| Taking back | Given a board, a try's board and a change that's listed between them, what the change names becomes as the rules above say, and nothing else on the board is altered. That change is then no longer a difference from that try, and every other still is, with no new one. It's refused just when another thing is on the strap, and the board is then as it was. The card's buttons write to storage only by the function that saves the board, so they save no try, pin, best, peg or board set aside. | That a button hands over its own change and the rival's board, and that a press never panics. Undo, the focus, and that the board is saved in its own place. The notice, and which thing it names. That the longest list is in view. |
-| The board set aside | Given the board on the line and the one that's taken, the board that's kept is the one that the rule above names, exactly as it was. Only taking a friend's board sets one aside, and opening a link doesn't. | That the button hands over those two boards, that what's kept is saved and comes back, and the offer to rebuild it. |
-| The beach | The tape starts at the catch, and is given the length of the ride so far. Each number on it stands at that many meters. Each flag names the catch, a peg's distance or the ride's length, and stands at that place, except for the sign that points back to the finish. The finish is flagged once the ride is over, and never before. | Turning meters into pixels. That the tape, its numbers and the pegs' flags appear, and the flags' colors. |
-| The result | It says that a board toppled, flipped or buried its nose only if a frame of the replay has that. A ride that ends in the shallows is judged to have started late just if it's shorter than that beach's long ride, and otherwise to have ridden all the way in. No other voyage gets either verdict. | That it otherwise names the right cause. Where the shallows begin, and the words of each headline and its advice. |
-| The bath | Its picture uses the height and the pitch that were found. | Finding them, and that it's the board that's drawn there. Generated boards are left in calm water as shown, and have to stay so. |
-| The charts | A number on a chart's scale is just above the height at which that value is plotted. | The lines, the shading and the readings. |
+| Buoyancy | A part that's clear of the water gets no buoyancy, lift or drag. Its wet share grows from none to all in proportion to its depth. Its buoyancy comes from the water that this share pushes aside, leans downhill, and is never more than its whole volume could give. The last two sentences allow for rounding, and cover parts from 1 mm to 5 m and up to 100 liters, on slopes of up to 10 in 1. | That real parts and waves are within those limits. How far a tilted part reaches into the water. Adding up the parts' forces. |
+| Lift | A part that's carried along with the water gets no lift. The same motion through the water gives the same forces, whatever the current. | That lift grows with speed, and by how much. |
+| The ride | In every frame of the ride that's scored, the measurements meet rule 3 for one and the same wave. The ride lasts a second or more, and is measured from its first frame to its last. If the replay has any ride, its longest is scored. A distance is written rounded down. | When a voyage ends, and so which frames there are. |
+| The measurements | A frame's position and nose depth match how the board lies in that beach's sea at that time, to the nearest centimeter. It counts as upright exactly when it's within 60° of level. The face that it's judged against belongs to a real wave at least 5 cm high. The search for a face never overlooks the nearest wave, if it's that high. | The shape of the surface, and that it slopes where the face is. Where the nose's tip is. That the judged speed is the one at which the board moves. |
+| The basket | Each of the twelve things is on the board once or in the basket once. No two share a strap, the iron is on the flat of the deck, and only a tray or a scoop is tilted. A free strap that suits a thing is never refused. Attaching or removing one leaves the others alone, and tilting one moves nothing. Each thing aboard is simulated as one part, with its own mass and volume. | That the workshop offers every such strap. Where the parts are, their shapes, and their totals. |
+| Pegs | A ride wins a peg exactly when it covers that peg's distance, and for a dare, the board is as the dare asks. | That the distances and the dares' words are those in the table above, and that all fifteen can be won. |
+| Bests and pegs won | Recording a ride never shortens a best or takes away a peg, and adds exactly the pegs that it wins. A best keeps the board that rode it. What's recorded is the beach, the board and the distance of a simulated voyage. Opening a link records nothing, and doesn't edit or save your board. | That your own launches are recorded, and a friend's board isn't when it's moved to another beach. That nothing else erases a best or a peg. "Rebuild that board". |
+| The tries | A list has twelve tries at most, no board twice, and one pin at most, which is on a listed try. Launching a listed board only moves it to the top. Any other gets the next number and goes on top, with the distance and the ending of its simulated voyage. A launch drops a try only from a full list, and it's the one launched longest ago that isn't the best, the longest that wins the dare, or pinned. Pinning a listed try changes nothing else, and no pinning loses the longest ride or the longest that won the dare. Opening a link records no launch. | Sharing between tabs, and when a row shows. That an old best becomes try 1. Keeping a dropped try that's pinned before the result, and which goes instead. A row's buttons. |
+| The rival | It's the pinned try or else the newest, and never the board's own. There's one whenever another board is listed. Its ride is simulated from that try's board alone. "Further" and "shorter" subtract the distances as they're shown. The label rounds the gap down, and says level, ahead or behind. | Measuring the gap, and when the rival has finished. The ghost and the faint lines, and that they leave your own replay alone. |
+| The changes | They include every difference between two boards that the rule above names, and nothing else. There are none exactly when the boards count as the same try. | Their order and their words, and that none comes twice. That boards which count as the same are simulated alike. |
+| Taking back | What a listed change names goes back as the rules above say, and nothing else on the board is altered. Every other difference from that try remains, and there's no new one. It's refused exactly when another thing is on the strap, and the board is then as it was. A press saves nothing except by the usual save of the board. | That saving the board touches no try, pin, best, peg or board set aside. That a press never panics. Undo, the focus and the notice. That the longest list is in view. |
+| The board set aside | When a board is taken, the one that's kept is the one that the rule above names, exactly as it was. Opening a link sets nothing aside. | That only "Tinker with this one instead" takes a board. The offer to rebuild it. |
+| The beach | The tape starts at the catch. Each number on it stands at that many meters. Each flag names the catch, a peg's distance or the ride's length, and stands at that place, except for the sign that points back to the finish. The finish is flagged in every frame from the ride's end, and in none before. | Turning meters into pixels. That the tape is drawn as long as the ride so far, that its numbers and the pegs' flags appear, and the flags' colors. |
+| The result | A topple, a flip or a buried nose is blamed only if a frame of the replay has one. A ride that ends in the shallows "started late" if it's shorter than that beach's long ride, and otherwise "rode all the way in". No other voyage gets either ending. | That it otherwise names the right cause. Where the shallows begin, and the words of each headline and its advice. |
+| The bath | Nothing that a player could rely on. | Finding how a board rests, and drawing it that way. Generated boards are left in calm water as shown, and have to stay so. |
+| The charts | Each number on a chart's scale is just above that value's height on the scale. | That the lines follow that scale. The shading and the readings. |
 
-The proofs about a canvas stop at `Brush.label`, which hands the words to the browser. That last step is only tested: page tests read the pixels of the tape's 1 to 10, the distances on a peg's flag and the finish flag, and every chart's scale, so a digit that's painted as another is caught. They go by rough shapes, and need the system's font to be a plain sans-serif. The proofs about what the page does also assume Stet's experimental model of a page.
+The proofs about a canvas stop before the words are painted. Page tests read the pixels of the tape's 1 to 10, the distances on a peg's flag and the finish flag, and every chart's scale, so a digit that's painted as another is caught. They go by rough shapes, and need the system's font to be a plain sans-serif. The proofs about what the page records and saves assume Stet's experimental model of a page.
 
 A board that's read from the browser's storage is checked against rule 4 at run time, and the starter takes the place of one that breaks it. A saved logbook's distances and pegs are taken on trust, and so are a saved try's distance and headline. If the saved tries can't be read, each beach starts again from its best.
 
