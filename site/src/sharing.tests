@@ -160,6 +160,31 @@ test "tabs that are open together share the one board that's set aside" {
   expect first.value("Nose bend") == "7"
 }
 
+test "a link's tab that was opened before my board was built still sets my board aside" {
+  first = open_tab("/")
+  second = open_tab(duck)
+  first.click("Tea tray")
+  first.type("Nose bend", "20")
+  first.close()
+  second.click("Tinker with this one instead")
+  second.click(offer)
+  expect on_the_line(second) == my_board
+}
+
+// Leaves a board that has no iron as it was, apart from its spring.
+fn set_unseen_spring(tab: BrowserTab, spring: Str) {
+  for button in ["Sliding iron", spring, "Put back"] { tab.click(button) }
+}
+
+test "a friend's board is just as it came if only the spring of an iron in the basket was changed" {
+  tab = build_my_board()
+  take_board(tab, duck)
+  set_unseen_spring(tab, "Stiff")
+  take_board(tab, jug)
+  tab.click(offer)
+  expect on_the_line(tab) == my_board
+}
+
 type Step = bend | adopt | watch | rebuild | reload | new_tab
 
 fn link_to(nose: Int) -> Text { link.replace("board=0", "board={nose}") }
