@@ -1,6 +1,9 @@
 import json
 import random
 import test_tabs { BrowserTab, css, open_blank_tab, open_tab }
+import ./design { Bend, Design }
+import ./shelf { Shelf }
+import ./try_list { new_tab }
 
 with test_tabs
 
@@ -230,5 +233,61 @@ test "whatever is built, watched or taken, the right board stays set aside" {
       expect tab.value("Nose bend") == "{kept}"
       tab.click("Undo")
     }
+  }
+}
+
+// These boards have no iron, so all that a player can see of one is its nose.
+fn bare_link(nose: Int) -> Text { "/?beach=cove&board={nose}~0~lively" }
+
+fn nose_set_aside(tab: BrowserTab) -> Int? {
+  shelf = json.decode<Shelf>(try tab.stored(:local, "ironing-board.shelf"))
+  (try shelf.board).nose
+}
+
+// Saves a board as another tab would. A tab that's asleep doesn't hear of it.
+fn build_elsewhere(tab: BrowserTab, nose: Int, is_heard: Bool) {
+  var board = Design()
+  board.nose = Bend(nose)
+  tab.store(:local, "ironing-board.design", json.encode(board), is_heard: is_heard)
+}
+
+test "whatever this tab and others have done before a board is taken, it's mine that's set aside" {
+  set_time_limit(3m)
+  var rng = random.new(each(1, 2))
+  var tab = new_tab()
+  take_board(tab, bare_link(3))
+  var own: Int? = 3, newest = 3, aside = 0, last_taken = 3
+  for round in 0..15 {
+    if rng.below(2) == 0 {
+      tab.close()
+      (tab, own) = (new_tab(), none)
+    }
+
+    match rng.below(4) {
+      0 => {
+        tab.type("Nose bend", "{10 + round}")
+        (own, newest) = (10 + round, 10 + round)
+      }
+      1 => {
+        set_unseen_spring(tab, "Slack")
+        newest = tab.value("Nose bend").to_int() else panic("the nose isn't a number")
+        own = newest
+      }
+      else => {}
+    }
+
+    taken = rng.below(4)
+    tab.visit(bare_link(taken))
+    if rng.below(2) == 0 {
+      newest = 30 + round
+      build_elsewhere(tab, newest, rng.below(2) == 0)
+    }
+
+    tab.click("Tinker with this one instead")
+    mine = own else newest
+    if mine != taken and mine != last_taken { aside = mine }
+    if mine != taken { (own, newest) = (taken, taken) }
+    last_taken = taken
+    expect tab.value("Nose bend") == "{taken}" and nose_set_aside(tab) == aside
   }
 }

@@ -1,5 +1,6 @@
 // Where a player's own board waits once a friend's has taken its place. It holds only one.
 import json { Json }
+import ./changes { changes }
 import ./design { Design }
 
 // `last_taken` is the last friend's board that was taken, as it came in its link.
@@ -14,6 +15,12 @@ pub fn Shelf.make_way(edit self, on_line: Design, taken: Design) {
   spec is_own_replaced = on_line != taken and old @last_taken != on_line
   claim if is_own_replaced { identical(@board, some(on_line)) }
   claim if not is_own_replaced and old @board is not none { identical(@board, old @board) }
+
+  // A board that's set aside never makes way for one that's only a friend's, with no change to list.
+  claim if old @board is not none and not identical(@board, old @board) {
+    not changes(taken, on_line).is_empty()
+      and if old @last_taken is some(friends) { not changes(friends, on_line).is_empty() }
+  }
 
   // Nobody whose board is replaced is left with nothing to go back to.
   claim if old @board is none {
