@@ -16,11 +16,13 @@ This is a web page written in Stet. Stet's pages are experimental, and this one 
 - **Watch.** The replay charts lift, drag and balance, and a tape measures the ride along the beach. On the Balance chart the water is a broad band, and the board a thin line. Slow it down, or drag along a chart. A line that goes off its chart's scale runs along the edge, and the reading beside it stays true. At the end it says what went wrong and what to try.
 - **Race a try.** Each beach lists your tries, and one of them rides beside you as a ghost. See "Tries and the rival" below.
 - **Take back one change.** The workshop lists what's changed since that try. Press a change to take back that one alone.
-- **Win pegs.** Each of five beaches has two for distance and one for a dare. The browser keeps your board, your pegs, your tries and the best board for each beach. A tab in which you've changed the board or the beach keeps its own through a reload, and a new tab gets the last that was changed.
+- **Win pegs.** Each of five beaches has two for distance and one for a dare. The browser keeps your board, your pegs, your tries and the best board for each beach. A new tab gets the board and the beach that were last changed in any tab. A tab keeps through a reload only what was changed in it, whether board or beach.
 - **Share.** A ride's link plays it for a friend, and leaves their own board and pegs alone.
 - **Take a friend's board.** "Tinker with this one instead" sets your own aside, where it outlasts a reload and the tab. Whenever that one differs from the board on the line, the workshop offers "Rebuild the board you set aside". That's one step to undo, changes no beach, best or peg, and leaves it set aside too.
 
-Only one board is kept aside, for all tabs. Taking another friend's board puts the one that's on the line in its place, unless that one is just as it came in the last link that you took, in any tab, or is the same as the one that you're taking. If nothing is set aside yet, any board that's replaced by a different one is kept. Only watching a ride sets nothing aside.
+In a tab where you've changed no board, your own is the one that a new tab would get, and Undo brings that one back too. A tab where you have changed one sets aside its own. **So a newer board from another tab isn't set aside there,** and is lost once that other tab is closed, unless it's listed as a try.
+
+Only one board is kept aside, for all tabs. Taking another friend's board puts your own in its place, unless yours is just as it came in the last link that you took, in any tab, or is the same as the one that you're taking. For both, the spring doesn't count while the iron is in the basket. If nothing is set aside yet, any board that's replaced by a different one is kept. Only watching a ride sets nothing aside. If the browser can't save, a notice says so, and the board is set aside only until a reload.
 
 Ctrl+Z and Ctrl+Shift+Z undo and redo, Delete or Backspace puts the selected thing back, Escape ends a drag, and K pauses the replay.
 
@@ -96,7 +98,7 @@ A proof holds for every input, unless its row gives limits. But it covers a rule
 | The rival | It's the pinned try or else the newest, and never the board's own. There's one whenever another board is listed. Its ride is simulated from that try's board alone. "Further" and "shorter" subtract the distances as they're shown. The label rounds the gap down, and says level, ahead or behind. | Measuring the gap, and when the rival has finished. The ghost and the faint lines, and that they leave your own replay alone. |
 | The changes | They include every difference between two boards that the rule above names, and nothing else. There are none exactly when the boards count as the same try. | Their order and their words, and that none comes twice. That boards which count as the same are simulated alike. |
 | Taking back | What a listed change names goes back as the rules above say, and nothing else on the board is altered. Every other difference from that try remains, and there's no new one. It's refused exactly when another thing is on the strap, and the board is then as it was. A press saves nothing except by the usual save of the board. | That saving the board touches no try, pin, best, peg or board set aside. That a press never panics. Undo, the focus and the notice. That the longest list is in view. |
-| The board set aside | When a board is taken, the one that's kept is the one that the rule above names, exactly as it was. Opening a link sets nothing aside. | That only "Tinker with this one instead" takes a board. The offer to rebuild it. |
+| The board set aside | When a board is taken, the one that's kept is the one that the rule above names, exactly as it was. It never makes way for a friend's board with no change to list. Opening a link sets nothing aside. | Which board is your own, among several tabs. That only "Tinker with this one instead" takes a board. The offer to rebuild it. |
 | The beach | The tape starts at the catch. Each number on it stands at that many meters. Each flag names the catch, a peg's distance or the ride's length, and stands at that place, except for the sign that points back to the finish. The finish is flagged in every frame from the ride's end, and in none before. | Turning meters into pixels. That the tape is drawn as long as the ride so far, that its numbers and the pegs' flags appear, and the flags' colors. |
 | The result | A topple, a flip or a buried nose is blamed only if a frame of the replay has one. A ride that ends in the shallows "started late" if it's shorter than that beach's long ride, and otherwise "rode all the way in". No other voyage gets either ending. | That it otherwise names the right cause. Where the shallows begin, and the words of each headline and its advice. |
 | The bath | Nothing that a player could rely on. | Finding how a board rests, and drawing it that way. Generated boards are left in calm water as shown, and have to stay so. |

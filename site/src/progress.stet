@@ -41,6 +41,9 @@ pub fn choose_beach(chosen: Beach) {
 
 pub fn last_design() -> Design { @tab_design.found else @saved_design.value }
 
+// A tab that was asleep may have missed what the others saved.
+pub fn catch_up() { @saved_design.read_again() }
+
 pub fn save_design(design: Design) {
   @saved_design.set(design)
   @tab_design.set(design)

@@ -174,6 +174,25 @@ test "a link's tab that was opened before my board was built still sets my board
   expect on_the_line(second) == my_board
 }
 
+test "a tab that slept while my board was built sets it aside too, and Undo brings it back" {
+  tab = open_tab(duck)
+  build_elsewhere(tab, 33, false)
+  tab.click("Tinker with this one instead")
+  expect nose_set_aside(tab) == 33
+  tab.click("Undo")
+  expect tab.value("Nose bend") == "33" and tab.is_disabled("Undo")
+}
+
+test "with no room to save, my board is still offered until a reload, and a notice says so" {
+  tab = build_my_board()
+  tab.visit(duck)
+  tab.set_storage_full(true)
+  tab.click("Tinker with this one instead")
+  expect tab.has_text(css("#notices"), "couldn't be saved")
+  tab.click(offer)
+  expect on_the_line(tab) == my_board
+}
+
 // Leaves a board that has no iron as it was, apart from its spring.
 fn set_unseen_spring(tab: BrowserTab, spring: Str) {
   for button in ["Sliding iron", spring, "Put back"] { tab.click(button) }

@@ -68,8 +68,12 @@ pub fn take_back(unwanted: Change, before: Design) {
   replace_design(changed)
 }
 
-// Puts a friend's board on the line. The one that it replaces is saved first.
+// Puts a friend's board on the line. The player's own is set aside first.
 pub fn adopt(taken: Design) {
+  // If this tab has changed no board, another may have built one since it was opened.
+  progress.catch_up()
+  @design = progress.last_design()
+
   progress.set_aside(@design, taken)
   replace_design(taken)
 }
