@@ -11,7 +11,7 @@ This is a web page written in Stet. Stet's pages are experimental, and this one 
 
 ## Playing
 
-- **Build.** Drag a thing from the basket onto the board, or click it. Drag it off to put it back. The yellow handles bend the nose and open the legs, and the panel beside them does all of this by keyboard too. The bath test shows how the board comes to rest when it's set down gently in calm water. The jolt of a launch can still tip a tippy one.
+- **Build.** Drag a thing from the basket onto the board, or click it. A press that stays on one thing's button, and doesn't scroll the page, is a click however far it slips. Drag a thing off the board to put it back. The yellow handles bend the nose and open the legs, and the panel beside them does all of this by keyboard too. The bath test shows how the board comes to rest when it's set down gently in calm water. The jolt of a launch can still tip a tippy one.
 - **Launch.** Nobody steers, and nothing is random, so the same board at the same beach always gets the same ride.
 - **Watch.** The replay charts lift, drag and balance, and a tape measures the ride along the beach. On the Balance chart the water is a broad band, and the board a thin line. Slow it down, or drag along a chart. A line that goes off its chart's scale runs along the edge, and the reading beside it stays true. At the end it says what went wrong and what to try.
 - **Race a try.** Each beach lists your tries, and one of them rides beside you as a ghost. See "Tries and the rival" below.

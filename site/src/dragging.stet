@@ -1,5 +1,6 @@
 // A drag on the workshop's canvas, or out of the basket. It changes nothing until it's let go, so
 // one that's interrupted leaves the board as it was.
+import browser
 import page
 import ./basket { Item }
 import ./bench { Grip, bench_camera, dragged, grip_at, strap_at }
@@ -20,7 +21,16 @@ data Drag {
   is_outside: Bool = false,
 }
 
+// A press on a thing's button in the basket, which is a tap for as long as it stays there. `corner`
+// and `size` are the button's, and `scroll` is the page's, when it was pressed.
+data Tap { item: Item, corner: Vector, size: Vector, scroll: F64, start: Vector, has_slipped: Bool }
+
+fn Tap.is_on_button(self, at: Vector) -> Bool {
+  0.0 <= at.x - @corner.x <= @size.x and 0.0 <= at.y - @corner.y <= @size.y
+}
+
 var drag: Drag? = none
+var tap: Tap? = none
 var has_dragged = false
 
 pub var is_over_grip = false
@@ -59,14 +69,43 @@ fn is_outside_bench(at: Vector) -> Bool {
   not (0.0 <= at.x - box.x <= box.width and 0.0 <= at.y - box.y <= box.height)
 }
 
-pub fn begin(grip: Grip, event: PointerEvent) {
-  if event.button != 0 or is_held_by_another(event) { return }
+fn begin(grip: Grip, event: PointerEvent) {
   @has_dragged = false
+  @tap = none
   @drag = Drag { grip, pointer: event.id, start: in_window(event), at: in_window(event) }
 }
 
 fn is_held_by_another(event: PointerEvent) -> Bool {
   @drag is some(held) and held.pointer != event.id
+}
+
+pub fn press_button(item: Item, event: PointerEvent) {
+  if event.button != 0 or is_held_by_another(event) { return }
+  begin(:item(item), event)
+  @tap = Tap {
+    item,
+    corner: in_window(event) - Vector { x: event.x, y: event.y },
+    size: Vector { x: event.width, y: event.height },
+    scroll: window.scroll_y,
+    start: in_window(event),
+    has_slipped: false,
+  }
+
+  // A finger on a thing that's aboard only taps or scrolls, even if it slips off the button.
+  if event.touch and workshop.design.has(item) { cancel() }
+}
+
+// A browser sends no click for a finger that has slipped far, so any that has slipped picks here.
+pub fn lift_finger(item: Item, touch: TouchEvent) {
+  pressed = @tap else return
+  finger = touch.changed_touches.first() else return
+  has_stayed = pressed.is_on_button(Vector { x: finger.client_x, y: finger.client_y })
+    and pressed.scroll == window.scroll_y
+  if pressed.item == item and pressed.has_slipped and has_stayed {
+    // The pick may move the basket, so a click that did follow could land on something else.
+    if touch.cancelable { touch.prevent_default() }
+    workshop.pick(item)
+  }
 }
 
 // A press takes hold of what's under it. On a free strap, it moves the selected item there.
@@ -87,13 +126,17 @@ pub fn press_bench(event: PointerEvent) {
 pub fn move(event: PointerEvent) {
   point = on_bench(event) else return
   @is_over_grip = grip_at(@preview, point) is not none
-  held = @drag else return
+  if is_held_by_another(event) { return }
   at = in_window(event)
-  if held.pointer != event.id or (not @has_dragged and (at - held.start).length() < click_slop) {
-    return
+  if edit @tap is some(tap) {
+    if (at - tap.start).length() >= click_slop { tap.has_slipped = true }
+    if tap.is_on_button(at) { return }
   }
 
+  held = @drag else return
+  if not @has_dragged and (at - held.start).length() < click_slop { return }
   @has_dragged = true
+  @tap = none
   @drag = Drag { ..held, at, target: point, is_outside: is_outside_bench(at) }
 }
 

@@ -15,10 +15,15 @@ pub view Basket() {
         aria-label={if is_aboard { "{item.label}, on the board" } else { "{item.label}" }}
         aria-pressed={workshop.selected == item}
         on.click={if not dragging.caused(event) { workshop.pick(item) }}
-        on.pointerdown={dragging.begin(:item(item), event)}
+        on.pointerdown={dragging.press_button(item, event)}
         on.pointermove={dragging.move(event)}
         on.pointerup={dragging.release(event)}
         on.pointercancel={dragging.cancel()}
+        on.touchend={
+          if browser.event_of(event.handle)?.as<TouchEvent>() is some(touch) {
+            dragging.lift_finger(item, touch)
+          }
+        }
       >
         <ItemIcon item={item}/>
         <span>{item.label}</span>
