@@ -1,6 +1,6 @@
 // Taps that slip, and swipes that scroll.
-import test_tabs { BrowserTab, css, open_blank_tab }
-import ./try_list { new_tab }
+import test_tabs { BrowserTab, css, open_blank_tab, wait }
+import ./try_list { launch, new_tab }
 import ./vector { Vector }
 
 with test_tabs
@@ -91,4 +91,66 @@ test "a finger that slips off the button of a thing that's aboard leaves the boa
     stroke(tab, "Sliding iron, on the board", [Vector { x: 3.0, y: 30.0 }, Vector { x, y: 30.0 }])
     expect tab.count(css(".aboard")) == 3 and tab.is_disabled("Undo")
   }
+}
+
+fn page_top(tab: BrowserTab) -> F64 { tab.bounding_box(css("h1")).y }
+
+// Scrolls to where the page can go either way, and gives a point near a control's right end.
+fn reach(tab: BrowserTab, target: Str) -> Vector {
+  tab.scroll_by(css(".launch"), 0.0, page_top(tab) + 350.0)
+  box = tab.bounding_box(target)
+  Vector { x: box.width - 20.0, y: box.height / 2.0 }
+}
+
+const straight_up = [Vector { y: -80.0 }]
+
+// Makes a swipe from near a control's right end, by way of these offsets, and sees that it scrolls.
+fn swipe(tab: BrowserTab, target: Str, offsets: [Vector]) {
+  start = reach(tab, target)
+  top = page_top(tab)
+  stroke(tab, target, [start] + offsets.map(it => start + it))
+  expect page_top(tab) != top
+}
+
+fn drag_left(tab: BrowserTab, target: Str) {
+  start = reach(tab, target)
+  stroke(tab, target, [start, start - Vector { x: 50.0 }, start - Vector { x: 100.0 }])
+}
+
+fn frame(tab: BrowserTab) -> Int { tab.value("Time").to_int() else panic("that isn't a frame") }
+
+const replay_controls: List<Text> = [
+  css("#chart-lift"), css("#chart-drag"), css("#chart-balance"), "Time",
+]
+
+test "a swipe up from a chart or from Time only scrolls, and a sideways drag moves the replay" {
+  set_time_limit(2m)
+  tab = new_phone()
+  tab.type("Nose bend", "20")
+  launch(tab)
+  for target in replay_controls {
+    before = frame(tab)
+    swipe(tab, target, straight_up)
+    wait(400ms)
+    expect before < frame(tab) < before + 120
+    expect tab.is_visible("Pause") and tab.is_visible("Skip to the result")
+  }
+
+  for target in replay_controls {
+    tab.type("Time", "0")
+    drag_left(tab, target)
+    expect 500 < frame(tab) < 650 and tab.is_visible("Play")
+  }
+}
+
+test "a swipe up from Nose bend only scrolls, and a sideways drag is one step to undo" {
+  tab = new_phone()
+  swipe(tab, "Nose bend", straight_up)
+  expect tab.value("Nose bend") == "0" and tab.is_disabled("Undo")
+  tab.reload()
+  expect tab.value("Nose bend") == "0"
+  drag_left(tab, "Nose bend")
+  expect tab.value("Nose bend") == "9" and tab.texts(css("output"))[0] == "9°"
+  tab.click("Undo")
+  expect tab.value("Nose bend") == "0" and tab.is_disabled("Undo")
 }
