@@ -24,6 +24,8 @@ In a tab where you've changed no board, your own is the one that a new tab would
 
 Only one board is kept aside, for all tabs. Taking another friend's board puts your own in its place, unless yours is just as it came in the last link that you took, in any tab, or is the same as the one that you're taking. For both, the spring doesn't count while the iron is in the basket. If nothing is set aside yet, any board that's replaced by a different one is kept. Only watching a ride sets nothing aside. If the browser can't save, a notice says so, and the board is set aside only until a reload.
 
+A swipe that scrolls the page only scrolls, even from a chart or a slider. So those follow a finger once it has gone sideways, or has lifted.
+
 Ctrl+Z and Ctrl+Shift+Z undo and redo, Delete or Backspace puts the selected thing back, Escape ends a drag, and K pauses the replay.
 
 ## The rules

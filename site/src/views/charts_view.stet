@@ -1,5 +1,6 @@
 // Lift, drag and balance along the voyage. Dragging on a chart moves the replay.
 import browser
+import ./sliding { watch_finger }
 import ../art/brush { Brush, animate }
 import ../art/chart { draw_chart, share_of_time_at }
 import ../gauges { Gauge }
@@ -43,9 +44,11 @@ view Readings(gauge: Gauge, outing: Outing) {
 }
 
 view Chart(gauge: Gauge, last_frame: Int) {
+  live finger = watch_finger()
   var is_held = false
 
   fn scrub(event: PointerEvent) {
+    if not @is_held or @finger.may_scroll { return }
     replay.seek((share_of_time_at(event.x, event.width) * F64(last_frame)).round().to_int_clamped())
   }
 
@@ -56,12 +59,16 @@ view Chart(gauge: Gauge, last_frame: Int) {
     on.pointerdown={
       if event.button != 0 { return }
       @is_held = true
-      // A finger may only be starting to scroll the page.
-      if not event.touch { scrub(event) }
+      @finger.press(event)
+      scrub(event)
     }
-    on.pointermove={if @is_held { scrub(event) }}
+    on.pointermove={
+      @finger.move(event)
+      scrub(event)
+    }
     on.pointerup={
-      if @is_held { scrub(event) }
+      @finger.lift()
+      scrub(event)
       @is_held = false
     }
     on.pointercancel={@is_held = false}

@@ -1,6 +1,7 @@
 // The picture of the sea, what's written over it, and the buttons that play it.
 import browser
 import icons { Icon }
+import ./sliding { RangeInput }
 import ../art/brush { Brush, animate }
 import ../art/sea_scene { draw_outing }
 import ../goals { meters_text }
@@ -54,13 +55,12 @@ pub view Transport(outing: Outing) {
       </button>
       <output class="clock" aria-live="off">"{seconds_at(replay.frame).to_fixed(1)} s"</output>
     </div>
-    <input
-      type="range"
-      aria-label="Time"
-      min="0"
-      max={outing.last_frame()}
-      value={replay.frame}
-      on.input={replay.seek(value)}
+    <RangeInput
+      label="Time"
+      least={0}
+      most={outing.last_frame()}
+      position={replay.frame}
+      on.slide={replay.seek(value)}
     />
   </div>
 }

@@ -1,4 +1,5 @@
 // The controls for the board's shape, and for the item that's selected.
+import ./sliding { RangeInput }
 import ../basket { Item }
 import ../bench { spot_name }
 import ../design {
@@ -91,14 +92,13 @@ view SpringChoice() {
 view Slider(label: Str, least: Int, most: Int, degrees: Int, on.slide: Int) {
   <div class="slider">
     <span aria-hidden="true">{label}</span>
-    <input
-      type="range"
-      aria-label={label}
-      min={least}
-      max={most}
-      value={degrees}
-      on.input={on.slide(value)}
-      on.change={workshop.release_dial()}
+    <RangeInput
+      label={label}
+      least={least}
+      most={most}
+      position={degrees}
+      on.slide={on.slide(value)}
+      on.let_go={workshop.release_dial()}
     />
     <output>"{degrees}°"</output>
   </div>
