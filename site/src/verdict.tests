@@ -128,3 +128,19 @@ test "a player's own late ride is told so, even when the long ride's peg is won"
   expect tab.texts(css(".goals li")).has("Ride 55 m (won)")
   expect tab.is_visible("It reached the beach, but started late")
 }
+
+test "a dip or a tip that's brief, and away from every face, isn't why there was no ride"
+    with test_tabs {
+  (beach, code, distance, headline) = each(
+    (
+      Beach.washboard,
+      "0~7~lively~jug.5.0~tea_tray.2.0~saucepan.18.-14",
+      "0.0 m",
+      "It never tipped forward enough",
+    ),
+    (Beach.washboard, "13~20~lively~jug.15.0", "0.0 m", "It never tipped forward enough"),
+    (Beach.washboard, "-5~0~lively", "0.0 m", "It buried its nose"),
+    (Beach.cove, "0~20~lively~jug.11.0~lemonade.16.0~iron.3.0", "5.7 m", "It buried its nose"),
+  )
+  expect result_of(beach, code)[..2] == [distance, headline]
+}
