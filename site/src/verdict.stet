@@ -38,17 +38,31 @@ pub fn Verdict.advice(self, beach: Beach) -> Text {
   }
 }
 
-// Whether these frames show the capsize or the dive that a verdict blames, if it blames one.
-spec fn is_shown(blamed: Verdict, frames: [Frame]) -> Bool {
-  match blamed {
-    :toppled | :flipped => any frame in frames { not frame.sighting.is_upright }
-    :buried => any frame in frames { frame.sighting.nose_depth > 12 }
-    else => true
+// Whether a frame shows the capsize or the dive that a verdict blames.
+spec fn shows(frame: Frame, blamed: Verdict) -> Bool {
+  if blamed == :buried { frame.sighting.nose_depth > 12 } else { not frame.sighting.is_upright }
+}
+
+// Whether it's shown on a wave's face, or for half a second on end.
+spec fn could_cost_a_ride(blamed: Verdict, frames: [Frame]) -> Bool {
+  any last, frame in frames {
+    is_on_face = frame.sighting.face is some(face) and face.crest <= frame.sighting.x <= face.foot
+    (is_on_face and shows(frame, blamed))
+      or (last >= 29 and every i in last - 29..=last { shows(frames[i], blamed) })
   }
 }
 
 pub fn verdict(voyage: Voyage, flotation: Flotation, beach: Beach) -> Verdict {
-  claim is_shown(result, voyage.frames)
+  spec is_mishap = result is :toppled | :flipped | :buried
+  claim if is_mishap {
+    any frame in voyage.frames { shows(frame, result) }
+  }
+
+  // With no ride, a passing dip or tip is never blamed, and a real one is never overlooked.
+  claim if is_mishap and voyage.ride is none { could_cost_a_ride(result, voyage.frames) }
+  claim if result is :tail_heavy | :draggy {
+    not could_cost_a_ride(:buried, voyage.frames) and not could_cost_a_ride(:flipped, voyage.frames)
+  }
 
   // A ride that ends in the shallows started late just if it's shorter than the long ride.
   spec ends_ashore =
