@@ -16,6 +16,8 @@ pub data Face { wave: Int, crest: Int, foot: Int, speed: Int }
 // The board at one instant, and the nearest wave's face, if that wave is still standing.
 pub data Sighting { x: Int, speed: Int, nose_depth: Int, is_upright: Bool, face: Face? }
 
+pub fn Sighting.is_on_face(self) -> Bool { @face is some(face) and face.crest <= @x <= face.foot }
+
 pub type Standing = riding(wave: Int) | off_the_face | capsized | nose_buried | too_slow
 
 pub fn standing(sighting: Sighting) -> Standing {
@@ -24,7 +26,7 @@ pub fn standing(sighting: Sighting) -> Standing {
   if not sighting.is_upright { return :capsized }
   if sighting.nose_depth > buried_depth { return :nose_buried }
   face = sighting.face else return :off_the_face
-  if sighting.x < face.crest or sighting.x > face.foot { return :off_the_face }
+  if not sighting.is_on_face() { return :off_the_face }
   if sighting.speed * 100 < face.speed * pace_percent { return :too_slow }
   :riding(face.wave)
 }

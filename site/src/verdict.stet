@@ -2,7 +2,7 @@
 import ./bath { Flotation }
 import ./beaches { Beach }
 import ./goals { meters_for }
-import ./ride { Ride, sightings_a_second, standing }
+import ./ride { Ride, buried_depth, sightings_a_second, standing }
 import ./voyage { Frame, Voyage }
 
 // A board whose nose is this many degrees above the slope of the water is sitting on its tail.
@@ -45,11 +45,14 @@ spec fn shows(frame: Frame, blamed: Verdict) -> Bool {
 
 // Whether it's shown on a wave's face, or for half a second on end.
 spec fn could_cost_a_ride(blamed: Verdict, frames: [Frame]) -> Bool {
-  any last, frame in frames {
-    is_on_face = frame.sighting.face is some(face) and face.crest <= frame.sighting.x <= face.foot
-    (is_on_face and shows(frame, blamed))
-      or (last >= 29 and every i in last - 29..=last { shows(frames[i], blamed) })
-  }
+  any last in 0..frames.size { is_costly_by(last, blamed, frames) }
+}
+
+spec fn is_costly_by(last: Int, blamed: Verdict, frames: [Frame]) -> Bool {
+  seen = frames[last].sighting
+  is_on_face = seen.face is some(face) and face.crest <= seen.x <= face.foot
+  (is_on_face and shows(frames[last], blamed))
+    or (last >= 29 and every i in last - 29..=last { shows(frames[i], blamed) })
 }
 
 pub fn verdict(voyage: Voyage, flotation: Flotation, beach: Beach) -> Verdict {
@@ -75,7 +78,7 @@ pub fn verdict(voyage: Voyage, flotation: Flotation, beach: Beach) -> Verdict {
   match flotation {
     :sinks => :sank
     // The waves may hold up a board that would topple in calm water.
-    :capsizes if voyage.frames.any(frame => not frame.sighting.is_upright) => :toppled
+    :capsizes if first_spell(voyage.frames, :toppled) is not none => :toppled
     else => why_no_ride(voyage.frames)
   }
 }
@@ -96,9 +99,44 @@ fn how_ride_ended(frames: [Frame], ride: Ride, beach: Beach) -> Verdict {
 }
 
 fn why_no_ride(frames: [Frame]) -> Verdict {
-  if mishap(frames) is some(cause) { return cause }
+  // The earlier is blamed, since a dive often ends in a flip.
+  match (first_spell(frames, :buried), first_spell(frames, :flipped)) {
+    (some(dive), some(capsize)) => return if dive < capsize { :buried } else { :flipped }
+    (some(_), none) => return :buried
+    (none, some(_)) => return :flipped
+    (none, none) => {}
+  }
+
   fastest = frames.max_by(frame => frame.sighting.speed) else panic("a voyage has no frames")
   if fastest.degrees_above_slope() > tail_heavy_degrees { :tail_heavy } else { :draggy }
+}
+
+// Where the first dive, or else capsize, begins that lasts half a second or meets a wave's face.
+fn first_spell(frames: [Frame], blamed: Verdict) -> Int? {
+  claim (result is not none) == could_cost_a_ride(blamed, frames)
+
+  var start = 0
+  for at, frame in frames {
+    invariant 0 <= start <= at and every i in start..at { shows(frames[i], blamed) }
+    invariant start == 0 or not shows(frames[start - 1], blamed)
+    invariant every last in 0..at { not is_costly_by(last, blamed, frames) }
+
+    seen = frame.sighting
+    is_going_on = if blamed == :buried {
+      seen.nose_depth > buried_depth
+    } else {
+      not seen.is_upright
+    }
+
+    if not is_going_on {
+      start = at + 1
+    } else if at + 1 - start >= sightings_a_second / 2 or seen.is_on_face() {
+      prove is_costly_by(at, blamed, frames)
+      return start
+    }
+  }
+
+  none
 }
 
 // The first accident in these frames, since a dive often ends in a flip.

@@ -144,3 +144,30 @@ test "a dip or a tip that's brief, and away from every face, isn't why there was
   )
   expect result_of(beach, code)[..2] == [distance, headline]
 }
+
+test "between waves, a dive or a capsize is blamed once it lasts half a second without a break" {
+  var frames = Voyage(Craft(build(30, [(:jug, :belly(7))], legs: 40)), Beach.cove.surf()).frames
+  blamed = each(Verdict.buried, Verdict.flipped)
+  for at in 10..=69 {
+    if at == 39 { continue }
+    expect why_no_ride(frames) == :tail_heavy and not frames[at].sighting.is_on_face()
+    edit sighting = frames[at].sighting
+    if blamed == :buried { sighting.nose_depth = 13 } else { sighting.is_upright = false }
+  }
+
+  expect why_no_ride(frames) == blamed
+}
+
+test "a passing dip or tip doesn't hide the real mishap, and a dive may end in a flip" {
+  (beach, code, ending) = each(
+    (Beach.washboard, "-10~36~lively~jug.19.0~duck.4.0~brick.17.0", Verdict.flipped),
+    (Beach.rinse, "4~14~lively~duck.14.0~brick.10.0", Verdict.buried),
+    (
+      Beach.suds,
+      "36~25~lively~jug.19.0~softener.13.0~lemonade.10.0~dustpan.14.0~brick.15.0~sock.8.0",
+      Verdict.buried,
+    ),
+  )
+  craft = Craft(board_code.decode(code) else panic("the code is wrong"))
+  expect verdict(Voyage(craft, beach.surf()), Bath(craft).flotation, beach) == ending
+}
