@@ -49,6 +49,8 @@ A voyage ends when the last wave has passed, or the board has been capsized, sun
 
 With no ride, a dive or a capsize is blamed only if it lasts half a second, or if the board is on a wave's face during it. A dive lasts for as long as the nose is buried, even once the board has flipped, and the one that began first is blamed. A try that was saved before this rule keeps its headline in the list. A ride's ending tells why that ride ended, even if the wave takes hold again.
 
+Advice names only what can be done to the board that was launched. So a thing is told to move only if it's aboard, and a free strap that suits it lies that way. If none of an ending's usual advice can be taken, it offers something else, such as a float from the basket, or as a last resort another bend in the nose.
+
 A ride that ends in the shallows "rode all the way in" only if it's at least as long as that beach's long ride. A shorter one "started late", and is told the distance to make. That goes by the ride alone, whichever pegs you have and whoever's board it is.
 
 The sea is a toy. It's seen from the side, so nothing rolls or turns, things on neighboring straps may overlap, and the waves never break. Its numbers were tuned for play, and weren't measured.
@@ -104,7 +106,8 @@ A proof holds for every input, unless its row gives limits. But it covers a rule
 | Taking back | What a listed change names goes back as the rules above say, and nothing else on the board is altered. Every other difference from that try remains, and there's no new one. It's refused exactly when another thing is on the strap, and the board is then as it was. A press saves nothing except by the usual save of the board. | That saving the board touches no try, pin, best, peg or board set aside. That a press never panics. Undo, the focus and the notice. That the longest list is in view. |
 | The board set aside | When a board is taken, the one that's kept is the one that the rule above names, exactly as it was. It never makes way for a friend's board with no change to list. Opening a link sets nothing aside. | Which board is your own, among several tabs. That only "Tinker with this one instead" takes a board. The offer to rebuild it. |
 | The beach | The tape starts at the catch. Each number on it stands at that many meters. Each flag names the catch, a peg's distance or the ride's length, and stands at that place, except for the sign that points back to the finish. The finish is flagged in every frame from the ride's end, and in none before. | Turning meters into pixels. That the tape is drawn as long as the ride so far, that its numbers and the pegs' flags appear, and the flags' colors. |
-| The result | A topple, a flip or a buried nose is blamed only if a frame of the replay has one. With no ride, it has to be on a face or last half a second, and a board that had such a one is never told that it sat on its tail or dragged. A ride that ends in the shallows "started late" if it's shorter than that beach's long ride, and otherwise "rode all the way in". No other voyage gets either ending. | That it otherwise names the right cause. Where the shallows begin, and the words of each headline and its advice. |
+| The result | A topple, a flip or a buried nose is blamed only if a frame of the replay has one. With no ride, it has to be on a face or last half a second, and a board that had such a one is never told that it sat on its tail or dragged. A ride that ends in the shallows "started late" if it's shorter than that beach's long ride, and otherwise "rode all the way in". No other voyage gets either ending. | That it otherwise names the right cause. Where the shallows begin, and the words of each headline. |
+| The advice | At least one thing to try is always chosen. It's never to bend up a nose at 45° or to fold folded legs, to move or take off a kind of thing that isn't aboard, or to add one that isn't in the basket. | That a free strap lies the way that's asked. The words, including those for the two endings in the shallows, which name no part of the board. Nothing checks that the advice helps. |
 | The bath | Nothing that a player could rely on. | Finding how a board rests, and drawing it that way. Generated boards are left in calm water as shown, and have to stay so. |
 | The charts | Each number on a chart's scale is just above that value's height on the scale. | That the lines follow that scale. The shading and the readings. |
 
@@ -122,7 +125,7 @@ It's all in site/src.
 |-|-|
 | basket, design, craft | What there is, what the player chose, and the parts that this makes |
 | sea, beaches, forces, motion, bath | The physics, at 600 steps a second, and where a board rests |
-| ride, voyage, verdict, outing, gauges | The judge, a whole voyage, and what's said about it |
+| ride, voyage, verdict, advice, outing, gauges | The judge, a whole voyage, and what's said about it |
 | goals, logbook, shelf, board_code, bench, camera | Pegs, best rides, the board that's set aside, links and the workshop's geometry |
 | tries, rival, changes | A beach's tries, the one that's raced, what differs between two boards, and taking one difference back |
 | workshop, dragging, replay, progress, sharing, keys | The page's state. None of the files above has any |

@@ -4,7 +4,7 @@ import ./basket { Item, Kind }
 import ./bath { Bath }
 import ./craft { Craft, mount_of }
 import ./design { Design, Spot, all_spots }
-import ./samples { Plan }
+import ./samples { Plan, build }
 import ./vector { Vector }
 import ./verdict { Verdict }
 
@@ -16,7 +16,7 @@ fn told(link: Str) -> (Text, Text) {
 }
 
 test "a bare board isn't told to fold, bend or move what it can't" with test_tabs {
-  (link, headline, advice) = each(
+  (link, headline, words) = each(
     (
       "/?beach=suds&board=-4~0~lively",
       "The waves rolled under it",
@@ -29,7 +29,7 @@ test "a bare board isn't told to fold, bend or move what it can't" with test_tab
       "It sat on its tail while the waves rolled under. Add a float near the tail.",
     ),
   )
-  expect told(link) == ("{headline}", "{advice}")
+  expect told(link) == ("{headline}", "{words}")
 }
 
 // Something that the workshop lets a player do to one thing. `from` is none if it's in the basket.
@@ -55,11 +55,13 @@ fn requests(design: Design) -> List<(Text, Bool)> {
   every_move = moves(design)
   floats = every_move.filter(it => it.kind == :float)
   weights = every_move.filter(it => it.kind == :weight)
+  new_floats = floats.filter(it => it.from is none).map(it => mount_of(design, it.to).point.x)
   aboard = design.attached()
   is_tail_heavy = Bath(Craft(design)).pose.pitch > 0.0
   goes_under = every_move.filter(it => it.to is :belly(_) and it.from is none | some(:deck(_)))
   [
     ("bend the nose up", design.nose < 45),
+    ("try another bend in the nose", true),
     ("fold the legs", design.legs > 0),
     ("weight back", weights.any(it => it.shift.x < -0.02)),
     ("weight forward", weights.any(it => it.shift.x > 0.02)),
@@ -76,6 +78,12 @@ fn requests(design: Design) -> List<(Text, Bool)> {
       aboard.count(item => item.kind == :float) >= 2 and floats.any(it => it.shift.x.abs() > 0.02),
     ),
     ("lift the felt clear with floats beneath", goes_under.any(it => it.kind == :float)),
+    ("add a float near the nose", new_floats.any(x => x > 0.2)),
+    ("add a float near the tail", new_floats.any(x => x < -0.2)),
+    (
+      "add a float near the heavy end",
+      new_floats.any(x => if is_tail_heavy { x < -0.2 } else { x > 0.2 }),
+    ),
     ("add a float", floats.any(it => it.from is none)),
     ("try a scoop", every_move.any(it => it.kind == :scoop and it.from is none)),
     ("let a tray do the skimming", goes_under.any(it => it.kind == :tray)),
@@ -104,11 +112,11 @@ fn expect_advice_that_can_be_taken(design: Design) {
 
   // The two endings ashore ask for no change to the board.
   for ending in Verdict.all.filter(it => it is not :late | :ashore) {
-    advice = ending.advice(:cove)
-    var unread = advice.lower_ascii(), asked = 0
+    said = advice(ending, :cove, design)
+    var unread = said.lower_ascii(), asked = 0
     for (words, can_be_done) in possible {
       if not unread.contains(words) { continue }
-      expect (advice, words, can_be_done) == (advice, words, true)
+      expect (said, words, can_be_done) == (said, words, true)
       unread = unread.replace(words, "")
       asked += 1
     }
@@ -141,4 +149,27 @@ test "so is a crowded board, where most straps are taken and most limits are rea
     for i, item in items { design.attach(item, spots[i]) }
     expect_advice_that_can_be_taken(design)
   }
+}
+
+test "a board to which everything can be done is told all of it" {
+  design = build(0, [(:jug, :deck(3)), (:duck, :deck(5)), (:brick, :deck(4))], legs: 20)
+  expect Verdict.all[..8].map(ending => advice(ending, :cove, design)) == [
+    "It weighs more than the water that it can push aside. Add a float, or take off a weight.",
+    "It won't lie flat even in the bath. Move a float toward the heavy end.",
+    "Bend the nose up, or move weight back and floats forward.",
+    "Spread the floats toward both ends, or hang some weight lower.",
+    "It sat on its tail while the waves rolled under. Move weight forward, or floats back.",
+    "It dragged too much to be caught. Lift the felt clear with floats beneath, fold the legs, or try a scoop.",
+    "It ran off the foot of the face. Move weight back to hold it higher.",
+    "Drag caught up with it. Let a tray do the skimming, and keep less in the water.",
+  ]
+}
+
+test "nothing is sent past the end that it's at, and the iron stays on the flat of the deck" {
+  at_the_ends = build(20, [(:jug, :belly(8)), (:iron, :deck(0))])
+  expect advice(:buried, :cove, at_the_ends) == "Bend the nose up."
+  expect advice(:flipped, :cove, at_the_ends) == "Add a float."
+  expect advice(:toppled, :cove, at_the_ends).ends_with("Move a float toward the heavy end.")
+  expect tips(:tail_heavy, build(0, [(:jug, :belly(4)), (:iron, :deck(6))])) == [:floats_back]
+  expect tips(:toppled, build(0, [(:jug, :belly(0)), (:sock, :deck(8))])) == [:float_to_heavy_end]
 }

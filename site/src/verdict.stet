@@ -1,4 +1,4 @@
-// Says how a voyage ended, and what to try next.
+// Says how a voyage ended.
 import ./bath { Flotation }
 import ./beaches { Beach }
 import ./goals { meters_for }
@@ -19,23 +19,6 @@ pub table Verdict | headline: Str {
   dropped         | "The wave left it behind"
   late            | "It reached the beach, but started late"
   ashore          | "It rode all the way in"
-}
-
-pub fn Verdict.advice(self, beach: Beach) -> Text {
-  match self {
-    :sank =>
-      "It weighs more than the water that it can push aside. Add a float, or take off a weight."
-    :toppled => "It won't lie flat even in the bath. Move a float toward the heavy end."
-    :buried => "Bend the nose up, or move weight back and floats forward."
-    :flipped => "Spread the floats toward both ends, or hang some weight lower."
-    :tail_heavy =>
-      "It sat on its tail while the waves rolled under. Move weight forward, or floats back."
-    :draggy => "It dragged too much to be caught. Lift the felt clear with floats beneath, fold the legs, or try a scoop."
-    :outran => "It ran off the foot of the face. Move weight back to hold it higher."
-    :dropped => "Drag caught up with it. Let a tray do the skimming, and keep less in the water."
-    :late => "The ride began too far in to make {meters_for(beach, :long_ride)} m. It has to be caught sooner, and hold on without a break."
-    :ashore => "There's no more sea than that. Try it at another beach."
-  }
 }
 
 // Whether a frame shows the capsize or the dive that a verdict blames.

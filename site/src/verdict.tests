@@ -1,4 +1,5 @@
 import test_tabs { css, open_tab }
+import ./advice { advice }
 import ./bath { Bath }
 import ./beaches { Beach }
 import ./board_code
@@ -58,8 +59,8 @@ test "at each beach, a ride that's a centimeter short of the long ride is told t
   long = Ride { wave: 0, first: 0, last: 60, centimeters: meters * 100 }
   expect how_ride_ended(frames, long, beach) == :ashore
   short = how_ride_ended(frames, Ride { ..long, centimeters: meters * 100 - 1 }, beach)
-  expect short.advice(beach).starts_with("The ride began too far in to make {meters} m.")
-  expect Verdict.all.filter(it => it.advice(beach).contains("no more sea")) == [:ashore]
+  expect advice(short, beach, Design()).starts_with("The ride began too far in to make {meters} m.")
+  expect Verdict.all.filter(it => advice(it, beach, Design()).contains("no more sea")) == [:ashore]
 }
 
 // The distance, the headline and the advice that a link's ride ends with.

@@ -1,6 +1,7 @@
 // How far the board has ridden, and once that's settled, how it ended.
 import icons { Icon }
 import ./changes_view { Changes }
+import ../advice { advice }
 import ../goals { Peg, meters_text, wins }
 import ../outing { Outing }
 import ../replay
@@ -19,7 +20,7 @@ pub view Result(outing: Outing) {
       if replay.is_settled {
         if not replay.is_borrowed { <News outing={outing}/> }
         <h2>{outing.verdict.headline}</h2>
-        <p>{outing.verdict.advice(outing.beach)}</p>
+        <p>{advice(outing.verdict, outing.beach, outing.design)}</p>
         if replay.rival is some(rival) {
           <p class="margin">
             {margin_text(
