@@ -2,7 +2,7 @@ import browser
 import icons { Icon }
 import widgets/tabs
 import widgets/toasts
-import ./sharing
+import ./sharing { BrowserCopier, Copier }
 import ./dragging
 import ./keys
 import ./logbook { Logbook }
@@ -21,6 +21,8 @@ import ./views/result_view { Result }
 import ./views/settings_view { Settings }
 import ./views/tries_view { TryList }
 import ./workshop
+
+with Copier = BrowserCopier {}
 
 // Whatever the player does, only a launch writes in the logbook.
 claim never uses Logbook.enter except [progress.record]

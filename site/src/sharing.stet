@@ -9,12 +9,23 @@ import ./progress
 import ./replay
 import ./workshop
 
+// The clipboard is behind a port of our own, so that a test can deny it.
+pub port Copier {
+  put(text: Str) within forever -> copied | denied
+}
+
+pub data BrowserCopier {}
+
+pub BrowserCopier is Copier {
+  fn put(self, text: Str) -> Copier.put { if await Clipboard.write(text) { :copied } else { :denied } }
+}
+
 pub action copy_link(outing: Outing) {
   skip if running
 
   page_address = window.location.origin + window.location.pathname
   link = "{page_address}?beach={outing.beach.name}&board={board_code.encode(outing.design)}"
-  if await Clipboard.write(link) {
+  if await Copier.put(link) is :copied {
     toasts.show("Link copied. Whoever opens it will see this ride.", kind: :success)
   } else {
     toasts.show("The link couldn't be copied. Here it is: {link}", kind: :warning, duration: 0s)

@@ -1,0 +1,56 @@
+// Where notices show.
+import test_tabs { BrowserTab, css, wait }
+import ./racing { laden_code }
+import ./sharing { Copier }
+import ./touching { new_phone }
+import ./try_list { go_back, launch, new_tab, skip, take_and_launch }
+
+type DeniedCopier {}
+
+DeniedCopier is Copier {
+  fn put(self, _text: Str) -> Copier.put { :denied }
+}
+
+with test_tabs, Copier = DeniedCopier {}
+
+// Each notice, and each of its words and buttons, is inside the window and off the launch button.
+fn expect_notices_in_the_clear(tab: BrowserTab, width: Int, height: Int) {
+  wait(1s)
+  launch_button = tab.bounding_box(css(".launch"))
+  for box in tab.bounding_boxes(css(".toast, .toast *, #notices, #notices *")) {
+    expect 0.0 <= box.x and box.x + box.width <= F64(width)
+    expect 0.0 <= box.y and box.y + box.height <= F64(height)
+    expect not box.overlaps(launch_button)
+  }
+
+  expect not tab.overflows_horizontally(css(".toast, .toast > span, #notices"))
+}
+
+fn fail_to_copy_the_longest_link(tab: BrowserTab) {
+  take_and_launch(tab, "/?beach=washboard&board={laden_code(0, "lively")}")
+  skip(tab)
+  tab.click("Copy a link to this ride")
+  expect tab.has_text(css(".toast"), "Here it is") and tab.has_text(css(".toast"), "sock.7.0")
+}
+
+test "a link that can't be copied is all in the window, and leaves the launch button clear" {
+  (width, height) = each((1280, 800), (390, 844))
+  tab = if width == 390 { new_phone() } else { new_tab() }
+  fail_to_copy_the_longest_link(tab)
+  expect_notices_in_the_clear(tab, width, height)
+}
+
+fn ask_for_a_taken_strap(tab: BrowserTab) {
+  for button in ["Detergent jug, on the board", "Put back", "Rubber duck"] { tab.click(button) }
+  tab.type("Place", "Beneath, 30 cm back")
+  tab.click("Detergent jug taken off")
+  expect tab.is_visible("Select it")
+}
+
+test "on a phone, the notice about a taken strap leaves the launch button clear" {
+  tab = new_phone()
+  launch(tab)
+  go_back(tab)
+  ask_for_a_taken_strap(tab)
+  expect_notices_in_the_clear(tab, 390, 844)
+}
