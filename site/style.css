@@ -193,6 +193,20 @@ canvas { display: block }
 
 .card .distance { font-size: 2.8rem; font-weight: 800; font-variant-numeric: tabular-nums; line-height: 1 }
 
+/* The notices. They keep clear of the launch button, which is at the top right or along the bottom. */
+
+.toast > span { overflow-wrap: anywhere }
+
+@media (max-width: 860px), (max-height: 600px) {
+  .toasts { --toasts-inset: 4px auto auto 12px; width: min(100% - 24px, 480px) }
+}
+
+/* The look makes room for Stet's own notice at the page's end, which would lift the button into it. */
+@media (max-width: 860px) {
+  #notices { bottom: 68px }
+  body { padding-bottom: 0 }
+}
+
 @media (max-width: 1180px) {
   .basket { grid-template-columns: repeat(6, minmax(0, 1fr)) }
 }

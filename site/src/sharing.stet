@@ -25,10 +25,19 @@ pub action copy_link(outing: Outing) {
 
   page_address = window.location.origin + window.location.pathname
   link = "{page_address}?beach={outing.beach.name}&board={board_code.encode(outing.design)}"
-  if await Copier.put(link) is :copied {
+  is_copied = await Copier.put(link) is :copied
+  await dismiss_warnings()
+  if is_copied {
     toasts.show("Link copied. Whoever opens it will see this ride.", kind: :success)
   } else {
     toasts.show("The link couldn't be copied. Here it is: {link}", kind: :warning, duration: 0s)
+  }
+}
+
+// A link stays up until it's dismissed, and a pile of them would run off the window.
+fn dismiss_warnings() {
+  for found in document.query_selector_all(".toast[data-kind=warning] [aria-label=Dismiss]") {
+    if found.as<HTMLElement>() is some(button) { await button.click() }
   }
 }
 
