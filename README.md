@@ -12,7 +12,7 @@ This is a web page written in Stet. Stet's pages are experimental, and this one 
 ## Playing
 
 - **Build.** Drag a thing from the basket onto the board, or click it. A press that stays on one thing's button, and doesn't scroll the page, is a click however far it slips. Drag a thing off the board to put it back. The yellow handles bend the nose and open the legs, and the panel beside them does all of this by keyboard too. The bath test shows how the board comes to rest when it's set down gently in calm water. The jolt of a launch can still tip a tippy one.
-- **Launch.** Nobody steers, and nothing is random, so the same board at the same beach always gets the same ride.
+- **Launch.** Nobody steers, and nothing is random, so the same board at the same beach always gets the same ride. A double click on the launch button is two presses.
 - **Watch.** The replay charts lift, drag and balance, and a tape measures the ride along the beach. On the Balance chart the water is a broad band, and the board a thin line. Slow it down, or drag along a chart. A line that goes off its chart's scale runs along the edge, and the reading beside it stays true. At the end it says what went wrong and what to try.
 - **Race a try.** Each beach lists your tries, and one of them rides beside you as a ghost. See "Tries and the rival" below.
 - **Take back one change.** The workshop lists what's changed since that try. Press a change to take back that one alone.
@@ -59,7 +59,7 @@ The sea is a toy. It's seen from the side, so nothing rolls or turns, things on 
 
 ## Tries and the rival
 
-Every launch of your own board is a try, even with no ride, and so is changing beaches while it's at sea. Each beach lists its tries, newest first, with their numbers, distances, headlines and pegs. The lists are saved, and all tabs share them. Numbers start from 1 at each beach and are never reused, and a best from before there were tries is try 1. Launching a listed board again only moves its row to the top. Two boards that differ only in the spring are the same try while the iron is in the basket.
+Every launch of your own board is a try, even with no ride, and so is changing beaches while it's at sea. There the arrow keys launch at each beach that they pass. Each beach lists its tries, newest first, with their numbers, distances, headlines and pegs. The lists are saved, and all tabs share them. Numbers start from 1 at each beach and are never reused, and a best from before there were tries is try 1. Launching a listed board again only moves its row to the top. Two boards that differ only in the spring are the same try while the iron is in the basket.
 
 A beach keeps twelve. One more drops the one launched longest ago, but never the best, the longest that wins the dare, or the pinned one. A tie goes to the lower number, and a try with no ride isn't a best.
 
@@ -115,9 +115,9 @@ A proof holds for every input, unless its row gives limits. But it covers a rule
 
 The proofs about a canvas stop before the words are painted. Page tests read the pixels of the tape's 1 to 10, the distances on a peg's flag and the finish flag, and every chart's scale, so a digit that's painted as another is caught. They go by rough shapes, and need the system's font to be a plain sans-serif. The proofs about what the page records and saves assume Stet's experimental model of a page.
 
-A board that's read from the browser's storage is checked against rule 4 at run time, and the starter takes the place of one that breaks it. A saved logbook's distances and pegs are taken on trust, and so are a saved try's distance and headline. If the saved tries can't be read, each beach starts again from its best.
+Damaged saves are dropped without a notice. A board that's read from the browser's storage is checked against rule 4 at run time, and the starter takes the place of one that breaks it. A saved logbook's distances and pegs are taken on trust, and so are a saved try's distance and headline. If the saved tries can't be read, each beach starts again from its best.
 
-The rest is only tested. That includes the motion of the board and the iron, the commentary, links and saving. Page tests drag by mouse and by finger, interrupt and undo, and read back the figures and sample pixels of the board, the lit face, the tape, the flags, the arrows, the ghost and the charts. That each place fits its list is tested against an allowance for each letter, since a test can't see where a list cuts its text off.
+The rest is only tested. That includes the motion of the board and the iron, the commentary, links and saving. Page tests drag by mouse and by finger, slip, swipe, interrupt and undo, measure the notices, and read back the figures and sample pixels of the board, the lit face, the tape, the flags, the arrows, the ghost and the charts. Their fingers are Chromium's emulation, and not a real phone. That each place fits its list is tested against an allowance for each letter, since a test can't see where a list cuts its text off.
 
 ## The code
 
@@ -133,4 +133,4 @@ It's all in site/src.
 | workshop, dragging, replay, progress, sharing, keys | The page's state. None of the files above has any |
 | app, views/, art/ | The markup, and the drawing on each canvas |
 
-The page uses Stet's look, icons, tabs, toasts, shortcuts, extra/undo and extra/data_table, whose rows are restyled to fit the side panel. It doesn't use extra/sortable, which orders rows, or extra/gestures, which pans and zooms, since a drag here snaps a thing to a place in a drawing.
+The page uses Stet's look, icons, tabs, toasts, shortcuts, extra/undo and extra/data_table, whose rows are restyled to fit the side panel. It doesn't use extra/sortable, which orders rows, or extra/gestures, which pans and zooms, since a drag here snaps a thing to a place in a drawing. Nor does it use widgets/range_slider, which has two thumbs.
