@@ -17,7 +17,9 @@ pub port Copier {
 pub data BrowserCopier {}
 
 pub BrowserCopier is Copier {
-  fn put(self, text: Str) -> Copier.put { if await Clipboard.write(text) { :copied } else { :denied } }
+  fn put(self, text: Str) -> Copier.put {
+    if await Clipboard.write(text) { :copied } else { :denied }
+  }
 }
 
 pub action copy_link(outing: Outing) {
