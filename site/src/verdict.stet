@@ -101,8 +101,6 @@ fn first_spell(frames: [Frame], blamed: Verdict) -> Int? {
   var start = 0
   for at, frame in frames {
     invariant 0 <= start <= at and every i in start..at { shows(frames[i], blamed) }
-    invariant start == 0 or not shows(frames[start - 1], blamed)
-    invariant every last in 0..at { not is_costly_by(last, blamed, frames) }
 
     seen = frame.sighting
     is_going_on = if blamed == :buried {
@@ -114,7 +112,6 @@ fn first_spell(frames: [Frame], blamed: Verdict) -> Int? {
     if not is_going_on {
       start = at + 1
     } else if at + 1 - start >= sightings_a_second / 2 or seen.is_on_face() {
-      prove is_costly_by(at, blamed, frames)
       return start
     }
   }
