@@ -17,7 +17,7 @@ This is a web page written in Stet. Stet's pages are experimental, and this one 
 - **Race a try.** Each beach lists your tries, and one of them rides beside you as a ghost. See "Tries and the rival" below.
 - **Take back one change.** The workshop lists what's changed since that try. Press a change to take back that one alone.
 - **Win pegs.** Each of five beaches has two for distance and one for a dare. The browser keeps your board, your pegs, your tries and the best board for each beach. A new tab gets the board and the beach that were last changed in any tab. A tab keeps through a reload only what was changed in it, whether board or beach.
-- **Share.** A ride's link plays it for a friend, and leaves their own board and pegs alone. If the link can't be copied, a notice shows it until you dismiss it or copy again.
+- **Share.** A ride's link plays it for a friend, and leaves their own board and pegs alone. If the link can't be copied, a notice shows it, with "Try again", until you dismiss it or copy again.
 - **Take a friend's board.** "Tinker with this one instead" sets your own aside, where it outlasts a reload and the tab. Whenever that one differs from the board on the line, the workshop offers "Rebuild the board you set aside". That's one step to undo, changes no beach, best or peg, and leaves it set aside too.
 
 In a tab where you've changed no board, your own is the one that a new tab would get, and Undo brings that one back too. A tab where you have changed one sets aside its own. **So a newer board from another tab isn't set aside there,** and is lost once that other tab is closed, unless it's listed as a try.

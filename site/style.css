@@ -197,6 +197,10 @@ canvas { display: block }
 
 .toast > span { overflow-wrap: anywhere }
 
+/* With two buttons, they go below the words, which a long link would otherwise make too tall. */
+.toast:has(> button ~ button) { flex-wrap: wrap; row-gap: 2px; justify-content: end }
+.toast:has(> button ~ button) > span { flex-basis: 100% }
+
 @media (max-width: 860px), (max-height: 600px) {
   .toasts { --toasts-inset: 4px auto auto 12px; width: min(100% - 24px, 480px) }
 }

@@ -40,6 +40,16 @@ test "a link that can't be copied is all in the window, and leaves the launch bu
   expect_notices_in_the_clear(tab, width, height)
 }
 
+test "the link's notice comes back if trying again fails too, and stays until it's dismissed" {
+  tab = new_tab()
+  fail_to_copy_the_longest_link(tab)
+  tab.click("Try again")
+  wait(20s)
+  expect tab.count(css(".toast"), showing: "Here it is") == 1
+  tab.click("Dismiss")
+  expect tab.count(css(".toast")) == 0
+}
+
 fn ask_for_a_taken_strap(tab: BrowserTab) {
   for button in ["Detergent jug, on the board", "Put back", "Rubber duck"] { tab.click(button) }
   tab.type("Place", "Beneath, 30 cm back")

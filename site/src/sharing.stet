@@ -22,25 +22,18 @@ pub BrowserCopier is Copier {
   }
 }
 
+// Copying again withdraws the last link's notice, since a pile of them would run off the window.
 pub action copy_link(outing: Outing) {
-  skip if running
+  restart if running
 
   page_address = window.location.origin + window.location.pathname
   link = "{page_address}?beach={outing.beach.name}&board={board_code.encode(outing.design)}"
-  is_copied = await Copier.put(link) is :copied
-  await dismiss_warnings()
-  if is_copied {
-    toasts.show("Link copied. Whoever opens it will see this ride.", kind: :success)
-  } else {
-    toasts.show("The link couldn't be copied. Here it is: {link}", kind: :warning, duration: 0s)
+  while await Copier.put(link) is not :copied {
+    text = "The link couldn't be copied. Here it is: {link}"
+    if not await toasts.show_with_button(text, "Try again", kind: :warning, duration: 0s) { return }
   }
-}
 
-// A link stays up until it's dismissed, and a pile of them would run off the window.
-fn dismiss_warnings() {
-  for found in document.query_selector_all(".toast[data-kind=warning] [aria-label=Dismiss]") {
-    if found.as<HTMLElement>() is some(button) { await button.click() }
-  }
+  toasts.show("Link copied. Whoever opens it will see this ride.", kind: :success)
 }
 
 // Plays the ride that the address asks for. The visitor's own board and logbook aren't touched.
