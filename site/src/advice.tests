@@ -1,19 +1,13 @@
 import random
-import test_tabs { css, open_tab }
+import test_tabs
 import ./basket { Item, Kind }
 import ./bath { Bath }
 import ./craft { Craft, mount_of }
 import ./design { Design, Spot, all_spots }
-import ./samples { Plan, build }
+import ./helpers/reading { result_of }
+import ./helpers/samples { Plan, build }
 import ./vector { Vector }
 import ./verdict { Verdict }
-
-// The headline and the advice that a link's ride ends with.
-fn told(link: Str) -> (Text, Text) {
-  tab = open_tab(link)
-  tab.click("Skip to the result")
-  (tab.texts(css(".verdict h2"))[0], tab.texts(css(".verdict p"))[0])
-}
 
 test "a bare board isn't told to fold, bend or move what it can't" with test_tabs {
   (link, headline, words) = each(
@@ -29,7 +23,7 @@ test "a bare board isn't told to fold, bend or move what it can't" with test_tab
       "It sat on its tail while the waves rolled under. Add a float near the tail.",
     ),
   )
-  expect told(link) == ("{headline}", "{words}")
+  expect result_of(link)[1..] == [headline, words]
 }
 
 // Something that the workshop lets a player do to one thing. `from` is none if it's in the basket.

@@ -2,13 +2,11 @@ import test_tabs { BrowserTab, css, open_tab, wait }
 import ./bench { bench_camera, spot_name }
 import ./design { all_spots }
 import ./gauges { Gauge }
+import ./helpers/playing { go_back, launch, new_tab }
+import ./helpers/reading { aboard, starter_items }
 import ./vector { Vector }
 
 with test_tabs
-
-fn aboard(tab: BrowserTab) -> List<Text> { tab.texts(css(".basket .aboard")) }
-
-const starter_items: List<Text> = ["Detergent jug", "Lemonade bottle", "Sliding iron"]
 
 test "the sliders bend the nose and open the legs" {
   tab = open_tab("/")
@@ -227,9 +225,8 @@ test "a finger can drag a thing out of the basket" {
 
 // Makes every kind of drag that the page offers on a phone, and returns the screen after each.
 fn drag_everything(is_finger: Bool) -> List<Text> {
-  tab = open_tab("/", browser: if is_finger { "finger" } else { "mouse" })
+  tab = new_tab(browser: if is_finger { "finger" } else { "mouse" })
   tab.resize(390, 800)
-  tab.set_frame_rate(5)
   var screens = List<Text>()
   for label in tab.texts(css(".basket button:not(.aboard)")) {
     strap = bench_pixel(tab, -0.6 + 0.15 * F64(screens.size), 0.09)
@@ -242,7 +239,7 @@ fn drag_everything(is_finger: Bool) -> List<Text> {
     screens.push(slide(tab, is_finger, css("#bench"), from, css("#bench"), to))
   }
 
-  tab.click("Put it in the sea")
+  launch(tab)
   for i, gauge in Gauge.all {
     chart = css("#chart-{gauge.name}")
     (from, to) = (Vector { x: 20.0, y: 20.0 }, Vector { x: 100.0 + 50.0 * F64(i), y: 20.0 })
@@ -323,8 +320,7 @@ test "nothing spills off a phone, and the launch button is always in reach" {
 }
 
 test "on a phone, no button lies over the board's picture" {
-  tab = open_tab("/?beach=cove&board=45~40~lively~jug.8.0")
-  tab.set_frame_rate(5)
+  tab = new_tab("/?beach=cove&board=45~40~lively~jug.8.0")
   tab.resize(390, each(664, 844))
   tab.click("Tinker with this one instead")
   tab.scroll_by(css("h1"), 0.0, -2000.0)
@@ -355,11 +351,11 @@ test "the keys put an item back and undo that, but don't change the board while 
   expect aboard(tab).size == 2
   tab.press("ctrl+z")
   expect aboard(tab) == starter_items
-  tab.click("Put it in the sea")
+  launch(tab)
   tab.press("ctrl+shift+z")
   tab.press("k")
   expect tab.is_visible("Play")
-  tab.click("Back to the basket")
+  go_back(tab)
   expect aboard(tab) == starter_items
   tab.press("ctrl+shift+z")
   expect aboard(tab).size == 2
@@ -396,13 +392,12 @@ test "the workshop's keys work on every kind of control" {
 }
 
 test "a right click changes nothing on anything that can be dragged" {
-  tab = open_tab("/")
-  tab.set_frame_rate(5)
+  tab = new_tab()
   tab.click("Sliding iron, on the board")
   point_on_bench(tab, 0.0, 0.085)
   expect_no_change_by_right_click(tab, css("#bench"))
   expect_no_change_by_right_click(tab, "Rubber duck")
-  tab.click("Put it in the sea")
+  launch(tab)
   tab.click("Pause")
   for gauge in Gauge.all {
     expect_no_change_by_right_click(tab, css("#chart-{gauge.name}"))

@@ -1,7 +1,7 @@
 import ./basket { Item }
 import ./design { Design, Spot }
+import ./helpers/samples { Plan, build }
 import ./motion { Motion, steps_a_second }
-import ./samples { Plan, build }
 import ./sea { Sea }
 
 fn bathe(fittings: [(Item, Spot)]) -> Bath {

@@ -1,11 +1,9 @@
 import ./board_code
 import ./craft { Craft }
-import ./samples { Plan }
+import ./helpers/samples { Plan, decoded }
 
 fn between(before: Str, after: Str) -> List<Text> {
-  [from, to] =
-    [before, after].filter_map(code => board_code.decode(code)) else panic("a code is wrong")
-  changes(from, to).map(change => change.words())
+  changes(decoded(before), decoded(after)).map(change => change.words())
 }
 
 test "the nose and the legs come first, and then things in the basket's order" {
@@ -50,8 +48,6 @@ test "boards that count as the same make the same craft" (plan: Plan, spring: Sp
   other = Plan { ..plan, spring }.design()
   expect is_same_board(one, other) == (Craft(one) == Craft(other))
 }
-
-fn decoded(code: Str) -> Design { board_code.decode(code) else panic("a code is wrong") }
 
 // The board's code, once the change with these words has been taken back.
 fn without(words: Str, before: Str, after: Str) -> Text {

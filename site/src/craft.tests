@@ -1,4 +1,4 @@
-import ./samples { Plan }
+import ./helpers/samples { Plan }
 
 fn is_at(point: Vector, x: F64, y: F64) -> Bool { (point - Vector { x, y }).length() < 1e-3 }
 

@@ -1,6 +1,6 @@
 import ./design { all_spots }
 import ./craft { Craft }
-import ./samples { build }
+import ./helpers/samples { build }
 import ./voyage { Voyage }
 
 fn pegs_won(beach: Beach, design: Design) -> List<Peg> {

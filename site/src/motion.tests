@@ -1,6 +1,6 @@
 import ./beaches { Beach }
 import ./design { Design }
-import ./samples { Plan }
+import ./helpers/samples { Plan }
 
 fn with_iron() -> Craft {
   var design = Design()

@@ -1,9 +1,8 @@
 // Where notices show.
 import test_tabs { BrowserTab, css, wait }
-import ./racing { laden_code }
+import ./helpers/playing { go_back, launch, new_phone, new_tab, skip, take_and_launch }
+import ./helpers/samples { laden_code }
 import ./sharing { Copier }
-import ./touching { new_phone }
-import ./try_list { go_back, launch, new_tab, skip, take_and_launch }
 
 type DeniedCopier {}
 

@@ -1,4 +1,4 @@
-import ./samples { build }
+import ./helpers/samples { build }
 
 test "the distance grows only during the ride, and ends at the ride's length" {
   outing = Outing(:cove, Design.starter())

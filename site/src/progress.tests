@@ -1,29 +1,22 @@
 import json
 import test_tabs { BrowserTab, css, open_blank_tab, open_tab }
+import ./helpers/playing { go_back, launch, launch_with_nose, skip, visit_beach }
+import ./helpers/reading { aboard, pegs_won }
 
 with test_tabs
 
-fn ride_with_nose(tab: BrowserTab, degrees: Int) {
-  tab.type("Nose bend", "{degrees}")
-  tab.click("Put it in the sea")
-}
-
-fn visit_beach(tab: BrowserTab, name: Str) { tab.click(css("[role=tab]", text: name)) }
-
-fn pegs_won(tab: BrowserTab) -> Int { tab.count(css("[role=tab] .peg.won")) }
-
 test "a first try buries its nose, and taking the advice wins a peg" {
   tab = open_tab("/")
-  ride_with_nose(tab, 0)
-  tab.click("Skip to the result")
+  launch_with_nose(tab, 0)
+  skip(tab)
   expect tab.is_visible("It buried its nose") and tab.texts(css(".distance")) == ["5.7 m"]
   expect tab.texts(css(".news span")) == ["New best"] and pegs_won(tab) == 0
 
-  tab.click("Back to the basket")
-  ride_with_nose(tab, 20)
+  go_back(tab)
+  launch_with_nose(tab, 20)
   expect pegs_won(tab) == 0 and tab.texts(css(".best")) == ["Best here: 5.7 m"]
   expect tab.texts(css(".distance")) == ["0.0 m"]
-  tab.click("Skip to the result")
+  skip(tab)
   expect tab.is_visible("The wave left it behind") and tab.texts(css(".distance")) == ["35.1 m"]
   expect tab.texts(css(".news span")) == ["New best", "1 peg won"] and pegs_won(tab) == 1
   expect tab.texts(css(".goals .won:has(svg)")) == ["Ride 15 m (won)"]
@@ -32,15 +25,15 @@ test "a first try buries its nose, and taking the advice wins a peg" {
   expect tab.count(css("[aria-label='0 of 3 pegs']")) == 4
 
   // The same ride again is no news.
-  tab.click("Back to the basket")
-  tab.click("Put it in the sea")
-  tab.click("Skip to the result")
+  go_back(tab)
+  launch(tab)
+  skip(tab)
   expect tab.texts(css(".distance")) == ["35.1 m"] and tab.count(css(".news span")) == 0
 }
 
 test "a reload keeps the board, the beach and a ride that wasn't watched to its end" {
   tab = open_tab("/")
-  ride_with_nose(tab, 20)
+  launch_with_nose(tab, 20)
   tab.reload()
   expect tab.value("Nose bend") == "20" and tab.texts(css(".best")) == ["Best here: 35.1 m"]
   tab.click("Strip it")
@@ -58,50 +51,50 @@ test "a change that's undone and redone is still there after a reload" {
   tab.click("Undo")
   tab.click("Redo")
   tab.reload()
-  expect tab.count(css(".aboard")) == 0 and tab.is_visible("Rubber duck")
+  expect aboard(tab).size == 0 and tab.is_visible("Rubber duck")
 }
 
 test "the best board can be rebuilt" {
   tab = open_tab("/")
-  ride_with_nose(tab, 20)
-  tab.click("Back to the basket")
+  launch_with_nose(tab, 20)
+  go_back(tab)
   expect not tab.is_visible("Rebuild that board")
   tab.click("Strip it")
   tab.click("Rebuild that board")
-  expect tab.value("Nose bend") == "20" and tab.count(css(".aboard")) == 3
+  expect tab.value("Nose bend") == "20" and aboard(tab).size == 3
 }
 
 test "the board that's rebuilt is the one that beat the last best, and rides as far again" {
   tab = open_tab("/")
   for degrees in [0, 20, 1] {
-    ride_with_nose(tab, degrees)
-    tab.click("Back to the basket")
+    launch_with_nose(tab, degrees)
+    go_back(tab)
   }
 
   tab.click("Rebuild that board")
   expect tab.value("Nose bend") == "20" and tab.texts(css(".best")) == ["Best here: 35.1 m"]
-  tab.click("Put it in the sea")
-  tab.click("Skip to the result")
+  launch(tab)
+  skip(tab)
   expect tab.texts(css(".distance")) == ["35.1 m"]
 }
 
 test "changing the beach at sea launches the same board there" {
   tab = open_tab("/")
-  ride_with_nose(tab, 0)
-  tab.click("Skip to the result")
+  launch_with_nose(tab, 0)
+  skip(tab)
   visit_beach(tab, "Long Rinse")
   expect tab.texts(css(".clock")) == ["0.0 s"]
-  tab.click("Skip to the result")
+  skip(tab)
   expect tab.texts(css(".best")) == ["Best here: 18.2 m"]
 }
 
 test "two tabs add to one logbook, and each keeps its own board and beach" {
   (first, second) = (open_tab("/"), open_tab("/"))
-  ride_with_nose(first, 20)
+  launch_with_nose(first, 20)
   expect second.value("Nose bend") == "0"
   visit_beach(second, "Long Rinse")
-  ride_with_nose(second, 0)
-  first.click("Back to the basket")
+  launch_with_nose(second, 0)
+  go_back(first)
   expect first.value("Nose bend") == "20" and first.texts(css(".best")) == ["Best here: 35.1 m"]
   visit_beach(first, "Long Rinse")
   expect first.texts(css(".best")) == ["Best here: 18.2 m"]
@@ -114,8 +107,7 @@ test "trying a friend's board in another tab doesn't take the place of the one b
   other.click("Tinker with this one instead")
   other.close()
   own.reload()
-  expect own.texts(css(".aboard"))
-    == ["Detergent jug", "Lemonade bottle", "Tea tray", "Sliding iron"]
+  expect aboard(own) == ["Detergent jug", "Lemonade bottle", "Tea tray", "Sliding iron"]
 }
 
 fn board_and_beach(tab: BrowserTab) -> List<Text> {
@@ -157,7 +149,7 @@ test "a saved board with a tilted float is replaced by the starter" {
   name = each("saucepan", "jug")
   tab.store(:local, "ironing-board.design", json.encode(design).replace("dustpan", name))
   tab.visit("/")
-  expect tab.count(css(".aboard")) == if name == "saucepan" { 1 } else { 3 }
+  expect aboard(tab).size == if name == "saucepan" { 1 } else { 3 }
 }
 
 test "a saved board that breaks the rules is replaced by the starter" {
@@ -169,5 +161,5 @@ test "a saved board that breaks the rules is replaced by the starter" {
   station = each("4", "8")
   tab.store(:local, "ironing-board.design", json.encode(design).replace("5", station))
   tab.visit("/")
-  expect tab.count(css(".aboard")) == if station == "4" { 1 } else { 3 }
+  expect aboard(tab).size == if station == "4" { 1 } else { 3 }
 }

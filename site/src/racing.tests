@@ -1,52 +1,46 @@
 // The rival, as the page shows it.
-import test_tabs { BrowserTab, TestColor, css, open_tab, wait }
+import test_tabs { BrowserTab, TestColor, css, wait }
 import ./art/chart { chart_point }
 import ./art/sea_scene { sea_camera }
 import ./bench { bench_camera }
-import ./design { Bend, Design }
+import ./design { Bend }
 import ./gauges { Gauge, Trace }
-import ./outing { Outing }
-import ./try_list {
-  choose_beach, daring_link, go_back, launch, long_link, new_tab, numbers, rows, skip,
-  tab_with_old_best, take_and_launch, try_noses,
+import ./helpers/playing {
+  go_back, launch, launch_with_nose, new_tab, skip, tab_with_old_best, take_and_launch, take_board,
+  try_noses, visit_beach,
 }
+import ./helpers/reading { changes, distances, numbers, pins, rows }
+import ./helpers/samples { daring_link, laden_code, long_link, starter_with_nose }
+import ./outing { Outing }
 import ./vector { Vector }
 
 with test_tabs
-
-pub fn changes(tab: BrowserTab) -> List<Text> { tab.texts(css(".changes h2, .changes li")) }
-
-pub fn result(tab: BrowserTab) -> List<Text> { tab.texts(css(".distance, .margin")) }
-
-pub fn pins(tab: BrowserTab) -> List<Text> {
-  tab.texts(css("tr:has([aria-pressed=true]) .try-number"))
-}
 
 test "the result and the workshop compare a board with the newest try, or the pinned one" {
   set_time_limit(2m)
   tab = new_tab()
   launch(tab)
   skip(tab)
-  expect result(tab) == ["5.7 m"] and changes(tab) == [] and tab.count(css(".lead")) == 0
+  expect distances(tab) == ["5.7 m"] and changes(tab) == [] and tab.count(css(".lead")) == 0
   go_back(tab)
   expect changes(tab) == []
   tab.type("Nose bend", "20")
   expect changes(tab) == ["Since try 1", "Nose 0° → 20°"]
 
   launch(tab)
-  expect result(tab) == ["0.0 m"]
+  expect distances(tab) == ["0.0 m"]
   skip(tab)
-  expect result(tab) == ["35.1 m", "29.4 m further than try 1"]
+  expect distances(tab) == ["35.1 m", "29.4 m further than try 1"]
 
   go_back(tab)
   tab.click("Tea tray")
   launch(tab)
   skip(tab)
-  expect result(tab) == ["32.8 m", "2.3 m shorter than try 2"]
+  expect distances(tab) == ["32.8 m", "2.3 m shorter than try 2"]
   expect changes(tab) == ["Since try 2", "Tea tray added"]
   time = tab.value("Time")
   tab.click("Compare try 1")
-  expect tab.value("Time") == time and result(tab) == ["32.8 m", "27.1 m further than try 1"]
+  expect tab.value("Time") == time and distances(tab) == ["32.8 m", "27.1 m further than try 1"]
   expect changes(tab) == ["Since try 1", "Nose 0° → 20°", "Tea tray added"]
   tab.reload()
   expect pins(tab) == ["Try 1"] and changes(tab)[0] == "Since try 1"
@@ -55,21 +49,21 @@ test "the result and the workshop compare a board with the newest try, or the pi
   tab.click("Rebuild try 1")
   launch(tab)
   skip(tab)
-  expect result(tab) == ["5.7 m", "27.1 m shorter than try 3"] and numbers(tab) == [1, 3, 2]
+  expect distances(tab) == ["5.7 m", "27.1 m shorter than try 3"] and numbers(tab) == [1, 3, 2]
   go_back(tab)
   tab.click("Undo")
   launch(tab)
-  choose_beach(tab, "Suds Bay")
+  visit_beach(tab, "Suds Bay")
   skip(tab)
-  expect result(tab) == ["0.0 m"] and pins(tab) == []
+  expect distances(tab) == ["0.0 m"] and pins(tab) == []
   go_back(tab)
 
-  choose_beach(tab, "Laundry Cove")
+  visit_beach(tab, "Laundry Cove")
   tab.click("Compare try 1")
   expect pins(tab) == []
   tab.visit("/?beach=cove&board=5~5~lively~duck.1.0")
   skip(tab)
-  expect result(tab) == ["21.0 m", "11.8 m shorter than try 3"] and numbers(tab) == [3, 1, 2]
+  expect distances(tab) == ["21.0 m", "11.8 m shorter than try 3"] and numbers(tab) == [3, 1, 2]
   expect changes(tab) == [
     "Since try 3",
     "Nose 20° → 5°",
@@ -92,8 +86,7 @@ fn thirteenth_at_sea() -> BrowserTab {
   try_noses(tab, [0])
   tab.click("Compare try 3")
   try_noses(tab, [1, 2, 3, 4, 5, 6, 7, 8, 9])
-  tab.type("Nose bend", "10")
-  launch(tab)
+  launch_with_nose(tab, 10)
   tab
 }
 
@@ -161,24 +154,23 @@ test "an old best can be pinned before anything is launched, and each beach has 
   tab = tab_with_old_best()
   expect changes(tab) == ["Since try 1", "Nose 20° → 0°"]
   tab.click("Compare try 1")
-  choose_beach(tab, "Suds Bay")
+  visit_beach(tab, "Suds Bay")
   try_noses(tab, [0, 1])
   for button in ["Compare try 1", "Compare try 2"] { tab.click(button) }
   tab.reload()
   expect pins(tab) == ["Try 2"]
-  choose_beach(tab, "Laundry Cove")
+  visit_beach(tab, "Laundry Cove")
   expect pins(tab) == ["Try 1"] and numbers(tab) == [1]
 }
 
 test "what another tab launches or pins doesn't change the rival in mid-ride" {
   (first, second) = (new_tab(), new_tab())
   try_noses(first, [0])
-  first.type("Nose bend", "20")
-  launch(first)
+  launch_with_nose(first, 20)
   try_noses(second, [8])
   second.click("Compare try 3")
   skip(first)
-  expect result(first) == ["35.1 m", "29.4 m further than try 1"]
+  expect distances(first) == ["35.1 m", "29.4 m further than try 1"]
   expect numbers(first) == [3, 2, 1] and pins(first) == ["Try 3"]
   go_back(first)
   expect changes(first) == ["Since try 3", "Nose 8° → 20°"]
@@ -199,23 +191,11 @@ test "what's changed follows a drag, and goes back if the drag is given up" {
   expect changes(tab) == []
 }
 
-// The whole basket, with each thing this many straps along, and all else set by that too.
-pub fn laden_code(shift: Int, spring: Str) -> Text {
-  names = "iron jug softener lemonade milk duck brick sock tea_tray baking_sheet dustpan saucepan"
-  var code = "{shift - 10}~{shift + 39}~{spring}"
-  for i, name in names.split(' ').list() {
-    code.add("~{name}.{i + shift}.{if i >= 8 { shift - 20 } else { 0 }}")
-  }
-
-  code
-}
-
 test "at 1280 by 800, even the longest list of changes is in view while building" {
   tab = new_tab()
   tab.resize(1280, 800)
   take_and_launch(tab, "/?beach=cove&board={laden_code(0, "lively")}")
-  tab.visit("/?beach=cove&board={laden_code(1, "slack")}")
-  tab.click("Tinker with this one instead")
+  take_board(tab, "/?beach=cove&board={laden_code(1, "slack")}")
   tab.click("Tea tray, on the board")
   boxes = tab.bounding_boxes(css(".changes li"))
   expect boxes.size == 19 and tab.bounding_box(css("h1")).y >= 0.0
@@ -224,19 +204,13 @@ test "at 1280 by 800, even the longest list of changes is in view while building
   }
 }
 
-fn starter_outing(nose: Bend) -> Outing {
-  var design = Design.starter()
-  design.nose = nose
-  Outing(:cove, design)
-}
+fn starter_outing(nose: Bend) -> Outing { Outing(:cove, starter_with_nose(nose)) }
 
 // The starter at sea with this nose, in a browser that has tried those others first.
 fn at_sea(nose: Int, after: [Int]) -> BrowserTab {
-  tab = open_tab("/", browser: "after {after.size} tries")
-  tab.set_frame_rate(5)
+  tab = new_tab(browser: "after {after.size} tries")
   try_noses(tab, after)
-  tab.type("Nose bend", "{nose}")
-  launch(tab)
+  launch_with_nose(tab, nose)
   tab.click("Pause")
   tab
 }
@@ -306,8 +280,7 @@ test "the ghost is the rival's own ride, drawn pale, and it's gone once that has
   (near, last) = (starter_outing(4), theirs.last_frame())
   for tab in [raced, alone] {
     go_back(tab)
-    tab.type("Nose bend", "4")
-    launch(tab)
+    launch_with_nose(tab, 4)
   }
 
   raced.click("Compare try 1")

@@ -1,20 +1,21 @@
-import test_tabs { BrowserTab, css, open_tab, wait }
+import test_tabs { BrowserTab, css, wait }
 import ./board_code
+import ./helpers/lettering { read_label, sharpness }
+import ./helpers/playing { go_back, launch_with_nose, new_tab, skip }
+import ./helpers/samples { decoded, starter_with_nose }
 import ./voyage { Frame }
 import ./art/chart { chart_point }
 import ./gauges { Gauge }
 import ./art/sea_scene { sea_camera }
 import ./design { Design }
-import ./lettering { read_label, sharpness }
 import ./outing { Outing }
 import ./vector { Vector }
 
 with test_tabs
 
 fn launched() -> BrowserTab {
-  tab = open_tab("/")
-  tab.set_frame_rate(5)
-  tab.click("Put it in the sea")
+  tab = new_tab()
+  playing.launch(tab)
   tab
 }
 
@@ -49,8 +50,8 @@ test "the time can be set by hand, and a new launch starts from the beginning" {
   tab = launched()
   tab.type("Time", "210")
   expect seconds(tab) == 3.5 and tab.is_visible("Riding wave 1!") and tab.is_visible("Play")
-  tab.click("Back to the basket")
-  tab.click("Put it in the sea")
+  go_back(tab)
+  playing.launch(tab)
   expect seconds(tab) == 0.0 and tab.is_visible("Pause")
 }
 
@@ -133,9 +134,8 @@ test "the finish flag goes up at the end of the ride, once the board has got the
 
 test "each peg has a flag at its distance, which turns green as the tape reaches it" {
   code = "25~0~lively~jug.2.0~milk.17.0~duck.3.0~tea_tray.11.0~baking_sheet.14.0"
-  expected = Outing(:cove, board_code.decode(code) else panic("the code is wrong"))
-  tab = open_tab("/?beach=cove&board={code}")
-  tab.set_frame_rate(5)
+  expected = Outing(:cove, decoded(code))
+  tab = new_tab("/?beach=cove&board={code}")
   card = Vector { y: -0.1 * tab.bounding_box(css("#sea")).height - 8.5 }
   for meters in [15, 45] {
     distances = List.filled_by(expected.last_frame(), number => expected.centimeters_by(number))
@@ -150,10 +150,8 @@ test "each peg has a flag at its distance, which turns green as the tape reaches
 
 // The starter with its nose at 20°, which rides 35.1 m at Laundry Cove.
 fn bent_starter_at_sea() -> (BrowserTab, Outing) {
-  var design = Design.starter()
-  design.nose = 20
-  tab = open_tab("/?beach=cove&board={board_code.encode(design)}")
-  tab.set_frame_rate(5)
+  design = starter_with_nose(20)
+  tab = new_tab("/?beach=cove&board={board_code.encode(design)}")
   tab.resize(1280, 800, pixel_ratio: sharpness)
   (tab, Outing(:cove, design))
 }
@@ -219,7 +217,7 @@ test "the distance counts up with the ride, and stays whole once the result is k
   tab.type("Time", "240")
   shown = tab.texts(css(".distance"))[0].cut(' ').0.to_float() else panic("that isn't a distance")
   expect 1.0 < shown and (shown + 0.05).is_near(expected.frame(240).pose.middle.x - start, 0.06)
-  tab.click("Skip to the result")
+  skip(tab)
   tab.type("Time", "240")
   expect tab.texts(css(".distance")) == ["5.7 m"]
 }
@@ -259,13 +257,9 @@ fn is_charted(
 }
 
 test "the readings and the charts show a steady ride's forces, and nothing that's still to come" {
-  tab = open_tab("/")
-  tab.set_frame_rate(5)
-  tab.type("Nose bend", "15")
-  tab.click("Put it in the sea")
-  var design = Design.starter()
-  design.nose = 15
-  expected = Outing(:cove, design)
+  tab = new_tab()
+  launch_with_nose(tab, 15)
+  expected = Outing(:cove, starter_with_nose(15))
   steady = expected.frame(500)
   share = 500.0 / F64(expected.last_frame())
   red = (0xd8, 0x43, 0x2f)
@@ -348,9 +342,8 @@ fn color_in_sea(tab: BrowserTab, expected: Outing, frame: Int, point: Vector) ->
 
 test "the picture has the board at its pitch, the iron where it has slid, and each force's arrow" {
   code = "20~0~slack~jug.12.0~softener.15.0~iron.3.0"
-  expected = Outing(:cove, board_code.decode(code) else panic("the code is wrong"))
-  tab = open_tab("/?beach=cove&board={code}")
-  tab.set_frame_rate(5)
+  expected = Outing(:cove, decoded(code))
+  tab = new_tab("/?beach=cove&board={code}")
   tab.resize(1400, 1000)
   tab.type("Time", "300")
   Frame { pose, forces, .. } = expected.frame(300)

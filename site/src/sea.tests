@@ -1,11 +1,4 @@
-pub const sample_surf = Surf {
-  speed: 4.0,
-  heights: [1.0, 0.5],
-  face_length: 3.0,
-  push: 0.5,
-  marks: [Mark { x: 10.0, share: 1.0 }, Mark { x: 30.0, share: 0.0 }],
-  shore: 40.0,
-}
+import ./helpers/samples { sample_surf }
 
 test "a crest moves at the wave's speed, and the water there at its share of that" {
   sea = sample_surf.at(4.0)

@@ -2,8 +2,12 @@ import json
 import random
 import test_tabs { BrowserTab, css, open_blank_tab, open_tab }
 import ./design { Bend, Design }
+import ./helpers/playing {
+  go_back, launch, new_tab, skip, take_and_launch, take_board, visit_beach,
+}
+import ./helpers/reading { aboard, pegs_won }
+import ./helpers/samples { decoded }
 import ./shelf { Shelf }
-import ./try_list { new_tab }
 
 with test_tabs
 
@@ -11,9 +15,9 @@ const link = "/?beach=rinse&board=0~20~lively~jug.11.0~lemonade.16.0~iron.3.0"
 
 test "a ride's link names its beach and its board" {
   tab = open_tab("/")
-  tab.click(css("[role=tab]", text: "Long Rinse"))
-  tab.click("Put it in the sea")
-  tab.click("Skip to the result")
+  visit_beach(tab, "Long Rinse")
+  launch(tab)
+  skip(tab)
   tab.click("Copy a link to this ride")
   expect (tab.copied() else "").ends_with(link)
 }
@@ -22,10 +26,10 @@ test "a friend sees the same ride, and keeps their own board and logbook" {
   tab = open_tab("/")
   tab.type("Nose bend", "33")
   tab.visit(link)
-  tab.click("Skip to the result")
+  skip(tab)
   expect tab.texts(css(".distance")) == ["18.2 m"] and tab.count(css(".best, .news span")) == 0
-  tab.click(css("[role=tab]", text: "Laundry Cove"))
-  tab.click("Skip to the result")
+  visit_beach(tab, "Laundry Cove")
+  skip(tab)
   expect tab.texts(css(".distance")) == ["5.7 m"] and tab.count(css(".best")) == 0
   tab.reload()
   expect tab.value("Nose bend") == "33"
@@ -34,8 +38,7 @@ test "a friend sees the same ride, and keeps their own board and logbook" {
 test "taking a friend's board can be undone" {
   tab = open_tab("/")
   tab.type("Nose bend", "33")
-  tab.visit(link)
-  tab.click("Tinker with this one instead")
+  take_board(tab, link)
   expect tab.value("Nose bend") == "0"
   tab.click("Undo")
   expect tab.value("Nose bend") == "33"
@@ -44,7 +47,7 @@ test "taking a friend's board can be undone" {
 test "a damaged link is explained" {
   tab = open_tab("/?beach=cove&board=0~20~lively~jug.1.0~jug.2.0")
   expect tab.is_visible("That link's board is damaged, so here is your own.")
-  expect tab.count(css(".aboard")) == 3
+  expect aboard(tab).size == 3
 }
 
 const duck = "/?beach=cove&board=5~5~lively~duck.1.0"
@@ -67,15 +70,10 @@ fn build_my_board() -> BrowserTab {
   tab
 }
 
-fn take_board(tab: BrowserTab, address: Str) {
-  tab.visit(address)
-  tab.click("Tinker with this one instead")
-}
-
 // The nose, the legs, and each thing with its strap.
 fn on_the_line(tab: BrowserTab) -> List<Text> {
   var board: List<Text> = ["{tab.value("Nose bend")}°", "{tab.value("Legs open")}°"]
-  for label in tab.texts(css(".aboard")) {
+  for label in aboard(tab) {
     tab.click("{label}, on the board")
     board.push("{label}: {tab.value("Place")}")
   }
@@ -115,7 +113,7 @@ test "a friend's board is set aside in its turn only once it has been changed" {
 test "only watching a friend's ride sets nothing aside" {
   tab = build_my_board()
   tab.visit(duck)
-  tab.click("Back to the basket")
+  go_back(tab)
   expect on_the_line(tab) == my_board and not tab.is_visible(offer)
   tab.click("Strip it")
   expect not tab.is_visible(offer)
@@ -123,7 +121,7 @@ test "only watching a friend's ride sets nothing aside" {
 
 test "a board that a friend's replaces comes back with its spring and its tilts too" {
   code = "-4~37~stiff~milk.18.0~tea_tray.7.8~saucepan.15.-20~iron.6.0~brick.19.0"
-  mine = board_code.decode(code) else panic("the code is wrong")
+  mine = decoded(code)
   closed = open_blank_tab()
   closed.store(:local, "ironing-board.design", json.encode(mine))
   take_board(closed, duck)
@@ -131,22 +129,21 @@ test "a board that a friend's replaces comes back with its spring and its tilts 
 
   tab = open_tab("/")
   tab.click(offer)
-  tab.click("Put it in the sea")
-  tab.click("Skip to the result")
+  launch(tab)
+  skip(tab)
   tab.click("Copy a link to this ride")
   expect (tab.copied() else "").ends_with("&board={code}")
 }
 
 test "rebuilding the board that was set aside changes no beach, best or peg" {
   tab = build_my_board()
-  tab.click("Put it in the sea")
-  take_board(tab, link)
-  tab.click("Put it in the sea")
-  tab.click("Back to the basket")
+  launch(tab)
+  take_and_launch(tab, link)
+  go_back(tab)
   tab.click(offer)
   expect tab.texts(css("[role=tab][aria-selected=true], .best"))
     == ["Long Rinse", "Best here: 18.2 m"]
-  expect tab.count(css("[role=tab] .peg.won")) == 1 and on_the_line(tab) == my_board
+  expect pegs_won(tab) == 1 and on_the_line(tab) == my_board
 }
 
 test "tabs that are open together share the one board that's set aside" {
@@ -232,7 +229,7 @@ test "whatever is built, watched or taken, the right board stays set aside" {
       }
       :watch => {
         tab.visit(link_to(nose))
-        tab.click("Back to the basket")
+        go_back(tab)
       }
       :rebuild => if aside is some(kept) and kept != line {
         tab.click(offer)

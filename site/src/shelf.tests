@@ -1,4 +1,4 @@
-import ./samples { Plan, build }
+import ./helpers/samples { Plan, build }
 
 test "any board that's set aside is saved exactly as it was" (mine: Plan, friends: Plan) {
   shelf = Shelf { board: mine.design(), last_taken: friends.design() }

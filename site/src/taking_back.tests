@@ -1,15 +1,14 @@
 // Taking back one change, as the page does it.
 import test_tabs { BrowserTab, css, open_blank_tab, role }
 import ./bench { bench_camera }
-import ./racing { changes, laden_code, pins, result }
-import ./try_list { go_back, launch, new_tab, numbers, pegs_of, skip, take_and_launch, try_noses }
+import ./helpers/playing {
+  go_back, launch, new_phone, new_tab, skip, take_and_launch, take_board, try_noses,
+}
+import ./helpers/reading { aboard, changes, distances, numbers, pegs_of, pins, starter_items }
+import ./helpers/samples { laden_code }
 import ./vector { Vector }
 
 with test_tabs
-
-fn aboard(tab: BrowserTab) -> List<Text> { tab.texts(css(".basket .aboard")) }
-
-const starter_items: List<Text> = ["Detergent jug", "Lemonade bottle", "Sliding iron"]
 
 // Selects a thing that's aboard, and says where it is.
 fn place_of(tab: BrowserTab, label: Str) -> Text {
@@ -49,7 +48,7 @@ test "pressing a change takes back that one alone, and in a result it's plain te
   expect tab.count(role(:button, "Nose 0° → 20°")) == 1
   launch(tab)
   skip(tab)
-  expect result(tab)[0] == "35.1 m" and changes(tab) == ["Since try 1", "Nose 0° → 20°"]
+  expect distances(tab)[0] == "35.1 m" and changes(tab) == ["Since try 1", "Nose 0° → 20°"]
   expect tab.count(role(:button, "Nose 0° → 20°")) == 0
   expect not tab.is_visible("Press one to take it back.")
 }
@@ -106,7 +105,7 @@ test "a thing that was moved returns to its strap, and keeps its present tilt" {
   expect changes(tab) == ["Since try 1", "Legs 20° → 0°", "Tea tray tilt 5° → 10°"]
   launch(tab)
   skip(tab)
-  expect result(tab) == ["56.8 m", "10.9 m further than try 1"] and numbers(tab) == [2, 1]
+  expect distances(tab) == ["56.8 m", "10.9 m further than try 1"] and numbers(tab) == [2, 1]
   expect pegs_of(tab, 1) == ["20 m", "55 m"] and pegs_of(tab, 2) == ["20 m"]
 }
 
@@ -128,16 +127,11 @@ test "a stripped board is built again one change at a time, and is the same try"
   expect changes(tab) == []
   launch(tab)
   skip(tab)
-  expect result(tab) == ["45.9 m"] and numbers(tab) == [1]
+  expect distances(tab) == ["45.9 m"] and numbers(tab) == [1]
 }
 
 test "on a phone, a tap takes a change back, and nothing spills off the page" {
-  phone = open_blank_tab()
-  phone.add_touch_screen()
-  phone.resize(390, 800)
-  phone.visit("/")
-  phone.set_frame_rate(5)
-  tab = with_two_changes(phone)
+  tab = with_two_changes(new_phone(height: 800))
   expect not tab.overflows_horizontally(css("html"))
     and tab.bounding_box("Tea tray added").height >= 36.0
   tab.tap("Tea tray added")
@@ -266,8 +260,7 @@ test "at 1280 by 800, the list with the most and the widest buttons is in view" 
   tab.set_frame_rate(5)
   take_and_launch(tab, "/?beach=cove&board={laden_code(0, "lively")}")
   tilted = "tea_tray.9.-19~baking_sheet.10.-19~dustpan.11.-19~saucepan.12.-19"
-  tab.visit("/?beach=cove&board=-9~40~slack~iron.1.0~{tilted}")
-  tab.click("Tinker with this one instead")
+  take_board(tab, "/?beach=cove&board=-9~40~slack~iron.1.0~{tilted}")
   for label in ["Sliding iron", "Dustpan"] {
     tab.click("{label}, on the board")
     boxes = tab.bounding_boxes(css(".changes button"))

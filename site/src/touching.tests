@@ -1,18 +1,10 @@
 // Taps that slip, and swipes that scroll.
-import test_tabs { BrowserTab, css, open_blank_tab, wait }
-import ./try_list { launch, new_tab }
+import test_tabs { BrowserTab, css, wait }
+import ./helpers/playing { launch, launch_with_nose, new_phone, new_tab }
+import ./helpers/reading { aboard }
 import ./vector { Vector }
 
 with test_tabs
-
-pub fn new_phone(address: Str = "/", browser: Str = "tab") -> BrowserTab {
-  tab = open_blank_tab(browser: browser)
-  tab.add_touch_screen()
-  tab.resize(390, 844)
-  tab.visit(address)
-  tab.set_frame_rate(5)
-  tab
-}
 
 // Presses at the first of these points of a control, moves through the rest, and lets go.
 fn stroke(tab: BrowserTab, target: Str, points: [Vector], is_finger: Bool = true) {
@@ -89,7 +81,7 @@ test "a finger that slips off the button of a thing that's aboard leaves the boa
   tab = new_phone()
   for x in [-3.0, -8.0, -40.0] {
     stroke(tab, "Sliding iron, on the board", [Vector { x: 3.0, y: 30.0 }, Vector { x, y: 30.0 }])
-    expect tab.count(css(".aboard")) == 3 and tab.is_disabled("Undo")
+    expect aboard(tab).size == 3 and tab.is_disabled("Undo")
   }
 }
 
@@ -126,8 +118,7 @@ const replay_controls: List<Text> = [
 test "a swipe up from a chart or from Time only scrolls, and a sideways drag moves the replay" {
   set_time_limit(2m)
   tab = new_phone()
-  tab.type("Nose bend", "20")
-  launch(tab)
+  launch_with_nose(tab, 20)
   for target in replay_controls {
     before = frame(tab)
     swipe(tab, target, straight_up)
@@ -188,7 +179,7 @@ test "no swipe that scrolls the workshop changes the board, or what Undo and Red
   others: List<Text> = ["Sliding iron, on the board", "Place", "Put back", "Tea tray added"]
   expect_swipes_only_to_scroll(tab, sliders + others)
   tab.click("Undo")
-  expect tab.count(css(".aboard")) == 3 and tab.is_disabled("Undo")
+  expect aboard(tab).size == 3 and tab.is_disabled("Undo")
 }
 
 test "no swipe that scrolls the page at sea changes the replay" {

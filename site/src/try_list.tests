@@ -1,53 +1,13 @@
 // The list of tries, as the page shows it.
-import test_tabs { BrowserTab, css, open_blank_tab, open_tab }
+import test_tabs { css }
+import ./helpers/playing {
+  go_back, launch, launch_with_nose, new_tab, skip, tab_with_old_best, take_and_launch, try_noses,
+  visit_beach,
+}
+import ./helpers/reading { aboard, numbers, pegs_of, pegs_won, rows }
+import ./helpers/samples { daring_link, long_link }
 
 with test_tabs
-
-pub fn new_tab(address: Str = "/") -> BrowserTab {
-  tab = open_tab(address)
-  tab.set_frame_rate(5)
-  tab
-}
-
-pub fn launch(tab: BrowserTab) { tab.click("Put it in the sea") }
-pub fn skip(tab: BrowserTab) { tab.click("Skip to the result") }
-pub fn go_back(tab: BrowserTab) { tab.click("Back to the basket") }
-pub fn choose_beach(tab: BrowserTab, name: Str) { tab.click(css("[role=tab]", text: name)) }
-
-// Launches the board with each of these noses, and comes back to the workshop at once.
-pub fn try_noses(tab: BrowserTab, noses: [Int]) {
-  for nose in noses {
-    tab.type("Nose bend", "{nose}")
-    launch(tab)
-    go_back(tab)
-  }
-}
-
-pub fn numbers(tab: BrowserTab) -> List<Int> {
-  tab.texts(css("td.try-number"))
-    .map(text => text.strip_prefix("Try ")?.to_int() else panic("that isn't a try's number"))
-}
-
-pub fn rows(tab: BrowserTab) -> List<Text> {
-  cells = tab.texts(css("td.try-number, td.try-distance, td.try-headline"))
-  cells.chunks(3).map(row => row.join(", "))
-}
-
-pub fn pegs_of(tab: BrowserTab, position: Int) -> List<Text> {
-  tab.texts(css("tbody tr:nth-child({position}) .try-pegs span"))
-}
-
-pub const daring_link =
-  "/?beach=cove&board=11~0~lively~jug.13.0~softener.1.0~iron.2.0~brick.19.0~sock.0.0"
-
-pub const long_link =
-  "/?beach=cove&board=25~0~lively~jug.2.0~milk.17.0~duck.3.0~tea_tray.11.0~baking_sheet.14.0"
-
-pub fn take_and_launch(tab: BrowserTab, link: Str) {
-  tab.visit(link)
-  tab.click("Tinker with this one instead")
-  launch(tab)
-}
 
 test "a launch is listed only when its result shows, with its distance, headline and pegs" {
   tab = new_tab()
@@ -57,8 +17,7 @@ test "a launch is listed only when its result shows, with its distance, headline
   expect rows(tab) == ["Try 1, 5.7 m, It buried its nose"] and pegs_of(tab, 1) == []
 
   go_back(tab)
-  tab.type("Nose bend", "20")
-  launch(tab)
+  launch_with_nose(tab, 20)
   expect numbers(tab) == [1]
   skip(tab)
   tab.type("Time", "0")
@@ -96,7 +55,7 @@ test "Rebuild is one step to undo, a board that's launched again moves up, and e
   launch(tab)
   skip(tab)
   tab.click("Rebuild try 1")
-  expect tab.value("Nose bend") == "0" and tab.count(css(".aboard")) == 3
+  expect tab.value("Nose bend") == "0" and aboard(tab).size == 3
   launch(tab)
   expect numbers(tab) == [3, 2, 1]
   skip(tab)
@@ -106,11 +65,11 @@ test "Rebuild is one step to undo, a board that's launched again moves up, and e
   tab.click("Undo")
   expect tab.value("Nose bend") == "20" and tab.is_visible("Tea tray, on the board")
   launch(tab)
-  choose_beach(tab, "Suds Bay")
+  visit_beach(tab, "Suds Bay")
   expect rows(tab) == []
   go_back(tab)
   expect rows(tab) == ["Try 1, 0.0 m, The waves rolled under it"]
-  choose_beach(tab, "Laundry Cove")
+  visit_beach(tab, "Laundry Cove")
   expect numbers(tab) == [3, 1, 2]
 }
 
@@ -120,7 +79,7 @@ test "watching a friend's board adds no try at any beach, and nor does taking it
   tab.visit(daring_link)
   skip(tab)
   expect numbers(tab) == [1]
-  choose_beach(tab, "Suds Bay")
+  visit_beach(tab, "Suds Bay")
   skip(tab)
   tab.click("Tinker with this one instead")
   expect numbers(tab) == []
@@ -136,24 +95,12 @@ test "rebuilding a try during a friend's ride sets nothing aside" {
   expect tab.value("Nose bend") == "20"
 }
 
-// This is a logbook as it was saved before there were tries.
-const old_logbook = `{"bests":[["cove",{"centimeters":3513,"design":{"nose":20,"legs":20,"spring":"lively","fittings":[["jug",{"spot":{"belly":2},"tilt":0}],["lemonade",{"spot":{"belly":7},"tilt":0}],["iron",{"spot":{"deck":3},"tilt":0}]]}}]],"trophies":[{"beach":"cove","peg":"ride"}]}`
-
-pub fn tab_with_old_best() -> BrowserTab {
-  tab = open_blank_tab()
-  tab.store(:local, "ironing-board.logbook", old_logbook)
-  tab.visit("/")
-  tab.set_frame_rate(5)
-  tab
-}
-
 test "a best from before there were tries is try 1, and two tabs at sea add to the one list" {
   first = tab_with_old_best()
   second = new_tab()
   expect rows(first) == ["Try 1, 35.1 m, The wave left it behind"] and pegs_of(first, 1) == ["15 m"]
   launch(first)
-  second.type("Nose bend", "8")
-  launch(second)
+  launch_with_nose(second, 8)
   for tab in [first, second] { skip(tab) }
   for tab in [first, second] {
     expect numbers(tab) == [3, 2, 1]
@@ -196,5 +143,5 @@ test "if the saved tries can't be read, the best and the pegs are still there" {
   tab.store(:local, "ironing-board.tries", "[[")
   tab.reload()
   expect rows(tab) == ["Try 1, 35.1 m, The wave left it behind"]
-  expect tab.count(css("[role=tab] .peg.won")) == 1
+  expect pegs_won(tab) == 1
 }

@@ -2,10 +2,11 @@ import test_tabs { css, open_tab }
 import ./advice { advice }
 import ./bath { Bath }
 import ./beaches { Beach }
-import ./board_code
 import ./craft { Craft }
 import ./design { Design }
-import ./samples { build }
+import ./helpers/playing { skip, take_and_launch }
+import ./helpers/reading { result_of }
+import ./helpers/samples { build, decoded }
 
 fn at_cove(design: Design) -> Verdict {
   craft = Craft(design)
@@ -24,7 +25,7 @@ test "each way of failing is named" {
 
 test "a board that topples in the bath but stays upright at sea isn't said to have toppled" {
   code = "18~36~slack~jug.17.0~milk.8.0~tea_tray.7.8~saucepan.15.-8~brick.2.0"
-  craft = Craft(board_code.decode(code) else panic("the code is wrong"))
+  craft = Craft(decoded(code))
   voyage = Voyage(craft, Beach.rinse.surf())
   expect Bath(craft).flotation == :capsizes
   expect voyage.frames.all(frame => frame.sighting.is_upright)
@@ -63,13 +64,6 @@ test "at each beach, a ride that's a centimeter short of the long ride is told t
   expect Verdict.all.filter(it => advice(it, beach, Design()).contains("no more sea")) == [:ashore]
 }
 
-// The distance, the headline and the advice that a link's ride ends with.
-fn result_of(beach: Beach, code: Str) -> List<Text> {
-  tab = open_tab("/?beach={beach.name}&board={code}")
-  tab.click("Skip to the result")
-  tab.texts(css(".distance, .verdict h2, .verdict p"))
-}
-
 test "a ride that reaches the shallows short of the long ride started late" with test_tabs {
   (beach, distance, goal, code) = each(
     (
@@ -91,7 +85,7 @@ test "a ride that reaches the shallows short of the long ride started late" with
       "38~0~lively~jug.2.0~lemonade.3.0~tea_tray.11.0~baking_sheet.13.0~saucepan.0.0",
     ),
   )
-  expect result_of(beach, code) == [
+  expect result_of("/?beach={beach.name}&board={code}") == [
     "{distance}",
     "It reached the beach, but started late",
     "The ride began too far in to make {goal} m. It has to be caught sooner, and hold on without a break.",
@@ -107,7 +101,7 @@ test "a long ride that reaches the shallows rode all the way in" with test_tabs 
       "25~0~lively~jug.2.0~milk.17.0~duck.3.0~tea_tray.11.0~baking_sheet.14.0",
     ),
   )
-  expect result_of(beach, code) == [
+  expect result_of("/?beach={beach.name}&board={code}") == [
     distance,
     "It rode all the way in",
     "There's no more sea than that. Try it at another beach.",
@@ -120,10 +114,8 @@ test "a player's own late ride is told so, even when the long ride's peg is won"
     "32~0~lively~jug.1.0~softener.17.0~tea_tray.11.0~brick.12.0",
     "25~0~lively~jug.1.0~softener.17.0~tea_tray.11.0~baking_sheet.10.0",
   ] {
-    tab.visit("/?beach=mangle&board={code}")
-    tab.click("Tinker with this one instead")
-    tab.click("Put it in the sea")
-    tab.click("Skip to the result")
+    take_and_launch(tab, "/?beach=mangle&board={code}")
+    skip(tab)
   }
 
   expect tab.texts(css(".goals li")).has("Ride 55 m (won)")
@@ -143,7 +135,7 @@ test "a dip or a tip that's brief, and away from every face, isn't why there was
     (Beach.washboard, "-5~0~lively", "0.0 m", "It buried its nose"),
     (Beach.cove, "0~20~lively~jug.11.0~lemonade.16.0~iron.3.0", "5.7 m", "It buried its nose"),
   )
-  expect result_of(beach, code)[..2] == [distance, headline]
+  expect result_of("/?beach={beach.name}&board={code}")[..2] == [distance, headline]
 }
 
 test "between waves, a dive or a capsize is blamed once it lasts half a second without a break" {
@@ -169,6 +161,6 @@ test "a passing dip or tip doesn't hide the real mishap, and a dive may end in a
       Verdict.buried,
     ),
   )
-  craft = Craft(board_code.decode(code) else panic("the code is wrong"))
+  craft = Craft(decoded(code))
   expect verdict(Voyage(craft, beach.surf()), Bath(craft).flotation, beach) == ending
 }

@@ -1,29 +1,26 @@
 import ./basket { Item }
 import ./beaches { Beach }
 import ./design { Bend, Design, Spot, Spread, Spring, Tilt }
+import ./helpers/samples { build, sample_surf, starter_with_nose }
 import ./ride { standing }
-import ./samples { build }
-import ./sea { sample_surf }
 import ./vector { Vector }
 
-fn starter_with_nose(nose: Bend) -> Voyage {
-  var design = Design.starter()
-  design.nose = nose
-  Voyage(Craft(design), Beach.cove.surf())
+fn starters_voyage(nose: Bend) -> Voyage {
+  Voyage(Craft(starter_with_nose(nose)), Beach.cove.surf())
 }
 
 test "the starter buries its nose, and bending the nose up saves it" {
-  flat = starter_with_nose(0)
+  flat = starters_voyage(0)
   expect flat.centimeters() < 1000
   expect flat.frames.any(frame => standing(frame.sighting) == :nose_buried)
 
-  bent = starter_with_nose(15)
+  bent = starters_voyage(15)
   expect bent.centimeters() > 3000
   expect bent.frames.all(frame => standing(frame.sighting) != :nose_buried)
 }
 
 test "a ride stays on the slope of the real surface, and covers the ground that the wave does" {
-  voyage = starter_with_nose(15)
+  voyage = starters_voyage(15)
   ride = voyage.ride else panic("there was no ride")
   for i in ride.first..=ride.last {
     sea = Beach.cove.surf().at(seconds_at(i))
@@ -160,7 +157,7 @@ test "the order of building makes no difference" {
   backward.attach(:iron, :deck(3))
   backward.attach(:lemonade, :belly(7))
   backward.attach(:jug, :belly(2))
-  expect Voyage(Craft(backward), Beach.cove.surf()) == starter_with_nose(0)
+  expect Voyage(Craft(backward), Beach.cove.surf()) == starters_voyage(0)
 }
 
 test "no design is flung about by the arithmetic" (

@@ -1,7 +1,7 @@
 // Reads a number and its unit back from a canvas's pixels. A claim can't name the browser's own
 // calls, so this is what checks the last step of painting a label.
 import test_tabs { BrowserTab }
-import ./vector { Vector }
+import ../vector { Vector }
 
 // The tab needs this many pixels across each CSS pixel, so that letters don't run together.
 pub const sharpness = 2.0
