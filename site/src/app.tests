@@ -1,8 +1,10 @@
 import test_tabs { BrowserTab, css, open_tab, wait }
-import ./bench { bench_camera, spot_name }
+import ./bench { spot_name }
 import ./design { all_spots }
 import ./gauges { Gauge }
+import ./helpers/pixels { bench_pixel, chart_of, color_on_bench, rgb_at }
 import ./helpers/playing { go_back, launch, new_tab }
+import ./helpers/pointing { hold_over_strap, point_on_bench, stroke }
 import ./helpers/reading { aboard, starter_items }
 import ./vector { Vector }
 
@@ -95,24 +97,6 @@ test "Undo and Redo step through the changes" {
   expect tab.value("Nose bend") == "25"
 }
 
-// Moves the pointer to a point on the bench, in meters from the middle of the board.
-fn point_on_bench(tab: BrowserTab, x: F64, y: F64) {
-  pixel = bench_pixel(tab, x, y)
-  tab.point_at(css("#bench"), pixel.x, pixel.y)
-}
-
-fn bench_pixel(tab: BrowserTab, x: F64, y: F64) -> Vector {
-  box = tab.bounding_box(css("#bench"))
-  bench_camera(Vector { x: box.width, y: box.height }).to_pixels(Vector { x, y })
-}
-
-fn color_on_bench(tab: BrowserTab, x: F64, y: F64) -> (Int, Int, Int) {
-  wait(50ms)
-  pixel = bench_pixel(tab, x, y)
-  color = tab.color_at(css("#bench"), pixel.x, pixel.y)
-  (color.r, color.g, color.b)
-}
-
 const brick_red = (0xb9, 0x57, 0x3e)
 
 test "an item that's dragged from the basket is drawn where it's dropped" {
@@ -197,9 +181,7 @@ test "bending the nose by its handle is one step to undo" {
 
 test "a drag that's interrupted changes nothing" {
   tab = open_tab("/")
-  tab.hover("Rubber duck")
-  tab.pointer_down()
-  point_on_bench(tab, 0.16, 0.12)
+  hold_over_strap(tab, "Rubber duck")
   expect aboard(tab).has("Rubber duck")
   tab.press("escape")
   tab.pointer_up()
@@ -217,9 +199,7 @@ test "a finger can drag a thing out of the basket" {
   tab = open_tab("/")
   tab.resize(390, 800)
   strap = bench_pixel(tab, 0.15, 0.09)
-  tab.finger_down("Rubber duck", 20.0, 20.0)
-  tab.finger_move(css("#bench"), strap.x, strap.y)
-  tab.finger_up()
+  stroke(tab, "Rubber duck", [Vector { x: 20.0, y: 20.0 }, strap], onto: css("#bench"))
   expect aboard(tab).has("Rubber duck") and tab.value("Place") == "On top, 15 cm forward"
 }
 
@@ -230,38 +210,26 @@ fn drag_everything(is_finger: Bool) -> List<Text> {
   var screens = List<Text>()
   for label in tab.texts(css(".basket button:not(.aboard)")) {
     strap = bench_pixel(tab, -0.6 + 0.15 * F64(screens.size), 0.09)
-    screens.push(slide(tab, is_finger, label, Vector { x: 20.0, y: 20.0 }, css("#bench"), strap))
+    points = [Vector { x: 20.0, y: 20.0 }, strap]
+    stroke(tab, label, points, onto: css("#bench"), is_finger: is_finger)
+    screens.push(tab.screen())
   }
 
   // These are the two handles and the jug.
   for (x, y) in [(0.84, 0.0), (-0.89, -0.34), (-0.35, -0.1)] {
-    (from, to) = (bench_pixel(tab, x, y), bench_pixel(tab, x, -0.5))
-    screens.push(slide(tab, is_finger, css("#bench"), from, css("#bench"), to))
+    points = [bench_pixel(tab, x, y), bench_pixel(tab, x, -0.5)]
+    stroke(tab, css("#bench"), points, is_finger: is_finger)
+    screens.push(tab.screen())
   }
 
   launch(tab)
   for i, gauge in Gauge.all {
-    chart = css("#chart-{gauge.name}")
-    (from, to) = (Vector { x: 20.0, y: 20.0 }, Vector { x: 100.0 + 50.0 * F64(i), y: 20.0 })
-    screens.push(slide(tab, is_finger, chart, from, chart, to))
+    points = [Vector { x: 20.0, y: 20.0 }, Vector { x: 100.0 + 50.0 * F64(i), y: 20.0 }]
+    stroke(tab, chart_of(gauge), points, is_finger: is_finger)
+    screens.push(tab.screen())
   }
 
   screens
-}
-
-fn slide(tab: BrowserTab, is_finger: Bool, start: Str, from: Vector, end: Str, to: Vector) -> Text {
-  if is_finger {
-    tab.finger_down(start, from.x, from.y)
-    tab.finger_move(end, to.x, to.y)
-    tab.finger_up()
-  } else {
-    tab.point_at(start, from.x, from.y)
-    tab.pointer_down()
-    tab.point_at(end, to.x, to.y)
-    tab.pointer_up()
-  }
-
-  tab.screen()
 }
 
 test "every drag does the same with a finger as with a mouse" {
@@ -274,9 +242,8 @@ test "every drag does the same with a finger as with a mouse" {
 test "a swipe that begins on the basket takes nothing off the board" {
   tab = open_tab("/")
   tab.resize(390, 800)
-  tab.finger_down("Sliding iron, on the board", 20.0, 20.0)
-  tab.finger_move("Sliding iron, on the board", 20.0, -60.0)
-  tab.finger_up()
+  swipe = [Vector { x: 20.0, y: 20.0 }, Vector { x: 20.0, y: -60.0 }]
+  stroke(tab, "Sliding iron, on the board", swipe)
   expect aboard(tab) == starter_items
 }
 
@@ -399,9 +366,7 @@ test "a right click changes nothing on anything that can be dragged" {
   expect_no_change_by_right_click(tab, "Rubber duck")
   launch(tab)
   tab.click("Pause")
-  for gauge in Gauge.all {
-    expect_no_change_by_right_click(tab, css("#chart-{gauge.name}"))
-  }
+  for gauge in Gauge.all { expect_no_change_by_right_click(tab, chart_of(gauge)) }
 }
 
 fn expect_no_change_by_right_click(tab: BrowserTab, target: Str) {
@@ -430,20 +395,17 @@ test "the bath draws the heavy end lower, and the float that it hangs from in th
   box = tab.bounding_box(css("#bath"))
   above_surface = box.height / 2.0 - 0.11 * min(box.width / 1.9, box.height / 0.72)
   row = List.filled_by(80, i => {
-    tab.color_at(css("#bath"), box.width / 2.0 - 60.0 + F64(i) * 1.5, above_surface)
+    rgb_at(tab, css("#bath"), Vector { x: box.width / 2.0 - 60.0 + F64(i) * 1.5, y: above_surface })
   })
 
-  expect row.any(color => (color.r, color.g, color.b) == (0xff, 0x8a, 0x3d))
+  expect row.has((0xff, 0x8a, 0x3d))
 }
 
 test "one sweep of a slider is one step to undo" {
   tab = open_tab("/")
   for x in [60.0, 120.0] {
-    tab.point_at("Nose bend", x, 8.0)
-    tab.pointer_down()
-    tab.point_at("Nose bend", x + 10.0, 8.0)
-    tab.point_at("Nose bend", x + 20.0, 8.0)
-    tab.pointer_up()
+    points = [x, x + 10.0, x + 20.0].map(across => Vector { x: across, y: 8.0 })
+    stroke(tab, "Nose bend", points, is_finger: false)
   }
 
   tab.click("Undo")

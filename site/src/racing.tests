@@ -1,14 +1,13 @@
 // The rival, as the page shows it.
-import test_tabs { BrowserTab, TestColor, css, wait }
-import ./art/chart { chart_point }
-import ./art/sea_scene { sea_camera }
-import ./bench { bench_camera }
+import test_tabs { BrowserTab, css }
 import ./design { Bend }
 import ./gauges { Gauge, Trace }
+import ./helpers/pixels { color_in_sea, color_on_chart, tape_level }
 import ./helpers/playing {
   go_back, launch, launch_with_nose, new_tab, skip, tab_with_old_best, take_and_launch, take_board,
-  try_noses, visit_beach,
+  try_noses, visit_beach, wind_to,
 }
+import ./helpers/pointing { hold_over_strap }
 import ./helpers/reading { changes, distances, numbers, pins, rows }
 import ./helpers/samples { daring_link, laden_code, long_link, starter_with_nose }
 import ./outing { Outing }
@@ -180,11 +179,7 @@ test "what's changed follows a drag, and goes back if the drag is given up" {
   tab = new_tab()
   try_noses(tab, [0])
   box = tab.bounding_box(css("#bench"))
-  strap =
-    bench_camera(Vector { x: box.width, y: box.height }).to_pixels(Vector { x: 0.16, y: 0.12 })
-  tab.hover("Rubber duck")
-  tab.pointer_down()
-  tab.point_at(css("#bench"), strap.x, strap.y)
+  hold_over_strap(tab, "Rubber duck")
   expect changes(tab) == ["Since try 1", "Rubber duck added"]
   expect tab.bounding_box(css("#bench")) == box
   tab.press("escape")
@@ -244,15 +239,6 @@ test "Compare changes the rival at once, while the replay plays on and its launc
   expect tab.is_visible("Pause") and tab.texts(css(".clock")) == ["6.0 s"]
 }
 
-fn color_in_sea(tab: BrowserTab, mine: Outing, frame: Int, place: Vector) -> (Int, Int, Int) {
-  tab.type("Time", "{frame}")
-  wait(300ms)
-  box = tab.bounding_box(css("#sea"))
-  pixel = sea_camera(mine, F64(frame), Vector { x: box.width, y: box.height }).to_pixels(place)
-  color = tab.color_at(css("#sea"), pixel.x, pixel.y)
-  (color.r, color.g, color.b)
-}
-
 // A point on the body of the starter's iron.
 fn iron_in(outing: Outing, frame: Int) -> Vector {
   pose = outing.frame(frame).pose
@@ -295,31 +281,15 @@ test "a rival with a longer ride changes nothing of the replay's length, figures
   expect raced.attribute("Time", "max") == alone.attribute("Time", "max")
   for frame in [200, 260, 451] {
     views = [raced, alone].map(tab => {
-      tab.type("Time", "{frame}")
-      wait(300ms)
+      wind_to(tab, frame)
       box = tab.bounding_box(css("#sea"))
-      tape = List.filled_by(30, i => tab.color_at(css("#sea"), F64(i) * 15.0, box.height * 0.285))
+      tape =
+        List.filled_by(30, i => tab.color_at(css("#sea"), F64(i) * 15.0, box.height * tape_level))
       (tab.texts(css(".distance, .verdict > h2, .overlay p, .readings b")), tape)
     })
 
     expect views[0] == views[1]
   }
-}
-
-// The color where one of the rival's values belongs, on a chart that's as long as my own replay.
-fn color_on_chart(
-  tab: BrowserTab,
-  trace: Trace,
-  mine: Outing,
-  frame: Int,
-  value: F64,
-) -> TestColor {
-  gauge = Gauge.all.first_where(it => it.traces().has(trace)) else panic("it has no chart")
-  chart = css("#chart-{gauge.name}")
-  box = tab.bounding_box(chart)
-  share_of_time = F64(frame) / F64(mine.last_frame())
-  pixel = chart_point(Vector { x: box.width, y: box.height }, gauge, share_of_time, value)
-  tab.color_at(chart, pixel.x, pixel.y)
 }
 
 test "the rival's lines are on my charts' scales, and stop where mine or its own replay does" {
@@ -340,10 +310,10 @@ test "the rival's lines are on my charts' scales, and stop where mine or its own
     (900, Trace.pitch, last - 3, true),
     (900, Trace.pitch, last + 6, false),
   ] {
+    gauge = Gauge.all.first_where(it => it.traces().has(trace)) else panic("it has no chart")
     colors = [raced, alone].map(tab => {
-      tab.type("Time", "{seen}")
-      wait(300ms)
-      color_on_chart(tab, trace, mine, frame, trace.value(theirs.frame(frame)))
+      wind_to(tab, seen)
+      color_on_chart(tab, mine, gauge, frame, trace.value(theirs.frame(frame)))
     })
 
     expect (colors[0] != colors[1]) == is_drawn

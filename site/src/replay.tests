@@ -1,12 +1,12 @@
-import test_tabs { BrowserTab, css, wait }
+import test_tabs { BrowserTab, TestColor, css, wait }
 import ./board_code
 import ./helpers/lettering { read_label, sharpness }
-import ./helpers/playing { go_back, launch_with_nose, new_tab, skip }
+import ./helpers/pixels { chart_of, chart_pixel, color_in_sea, color_on_chart, rgb_at, tape_pixel }
+import ./helpers/playing { go_back, launch_with_nose, new_tab, skip, wind_to }
+import ./helpers/pointing { stroke }
 import ./helpers/samples { decoded, starter_with_nose }
 import ./voyage { Frame }
-import ./art/chart { chart_point }
 import ./gauges { Gauge }
-import ./art/sea_scene { sea_camera }
 import ./design { Design }
 import ./outing { Outing }
 import ./vector { Vector }
@@ -57,18 +57,10 @@ test "the time can be set by hand, and a new launch starts from the beginning" {
 
 // Whether the tape measure lies on the beach this many meters from where the wave was caught.
 fn has_tape_at(tab: BrowserTab, frame: Int, meters: F64) -> Bool {
-  tab.type("Time", "{frame}")
-  wait(300ms)
+  wind_to(tab, frame)
   expected = Outing(:cove, Design.starter())
-  start = expected.frame(expected.voyage.ride?.first else 0).pose.middle.x
-  box = tab.bounding_box(css("#sea"))
-  camera = sea_camera(expected, F64(frame), Vector { x: box.width, y: box.height })
-  color = tab.color_at(
-    css("#sea"),
-    camera.to_pixels(Vector { x: start + meters }).x,
-    box.height * 0.285 + 4.0,
-  )
-  (color.r, color.g, color.b) == (0xff, 0xd9, 0x3b)
+  place = tape_pixel(tab, expected, frame, meters)
+  rgb_at(tab, css("#sea"), place + Vector { y: 4.0 }) == (0xff, 0xd9, 0x3b)
 }
 
 test "the tape on the beach runs from the catch to the end of the ride, and no further" {
@@ -79,40 +71,22 @@ test "the tape on the beach runs from the catch to the end of the ride, and no f
   expect has_tape_at(tab, ride.last + 30, 5.6) and not has_tape_at(tab, ride.last + 30, 6.1)
 }
 
-// The color at an offset in pixels from the place on the tape that's this many meters along it.
-fn beach_color(
-  tab: BrowserTab,
-  expected: Outing,
-  frame: Int,
-  meters: F64,
-  offset: Vector,
-) -> (Int, Int, Int) {
-  start = expected.frame(expected.voyage.ride?.first else 0).pose.middle.x
-  box = tab.bounding_box(css("#sea"))
-  camera = sea_camera(expected, F64(frame), Vector { x: box.width, y: box.height })
-  x = camera.to_pixels(Vector { x: start + meters }).x
-  color = tab.color_at(css("#sea"), x + offset.x, box.height * 0.285 + offset.y)
-  (color.r, color.g, color.b)
+fn is_inked(tab: BrowserTab, pixel: Vector) -> Bool {
+  (red, green, _) = rgb_at(tab, css("#sea"), pixel)
+  red < 140 and green < 140
 }
-
-fn is_inked(color: (Int, Int, Int)) -> Bool { color.0 < 140 and color.1 < 140 }
 
 // What's written is proved in art/shore.stet. This sees that it reaches the canvas.
 test "each meter of the tape has a line across it, with a number just before" {
   tab = launched()
   expected = Outing(:cove, Design.starter())
   number = (expected.voyage.ride?.last else 0) - 10
-  tab.type("Time", "{number}")
-  wait(300ms)
+  wind_to(tab, number)
   for (meters, is_marked) in [(3.0, true), (3.5, false), (4.0, true), (4.25, false)] {
-    has_line = [-0.5, 0.5].any(x => is_inked(beach_color(tab, expected, number, meters, Vector {
-      x,
-      y: 5.0,
-    })))
-
-    has_number = [-13.0, -12.0, -11.0, -10.0, -9.0, -8.0].any(
-      x => is_inked(beach_color(tab, expected, number, meters, Vector { x, y: 1.0 }))
-    )
+    mark = tape_pixel(tab, expected, number, meters)
+    has_line = [-0.5, 0.5].any(x => is_inked(tab, mark + Vector { x, y: 5.0 }))
+    has_number =
+      [-13.0, -12.0, -11.0, -10.0, -9.0, -8.0].any(x => is_inked(tab, mark + Vector { x, y: 1.0 }))
     expect (has_line, has_number) == (is_marked, is_marked)
   }
 }
@@ -123,12 +97,11 @@ test "the finish flag goes up at the end of the ride, once the board has got the
   ride = expected.voyage.ride else panic("there was no ride")
   height = tab.bounding_box(css("#sea")).height
   for (number, is_up) in [(ride.last - 1, false), (ride.last, true)] {
-    tab.type("Time", "{number}")
-    wait(300ms)
-    meters = F64(ride.centimeters) / 100.0
-    pole = beach_color(tab, expected, number, meters, Vector { y: -0.12 * height })
-    card = beach_color(tab, expected, number, meters, Vector { y: -0.19 * height - 8.5 })
-    expect (is_inked(pole), card == (0xff, 0xd9, 0x3b)) == (is_up, is_up)
+    wind_to(tab, number)
+    finish = tape_pixel(tab, expected, number, F64(ride.centimeters) / 100.0)
+    has_pole = is_inked(tab, finish + Vector { y: -0.12 * height })
+    card = rgb_at(tab, css("#sea"), finish + Vector { y: -0.19 * height - 8.5 })
+    expect (has_pole, card == (0xff, 0xd9, 0x3b)) == (is_up, is_up)
   }
 }
 
@@ -141,9 +114,9 @@ test "each peg has a flag at its distance, which turns green as the tape reaches
     distances = List.filled_by(expected.last_frame(), number => expected.centimeters_by(number))
     reached = distances.find_where(it => it >= meters * 100) else panic("it never got there")
     for (number, color) in [(reached - 1, (0xff, 0xff, 0xff)), (reached, (0x8f, 0xdc, 0x7a))] {
-      tab.type("Time", "{number}")
-      wait(300ms)
-      expect beach_color(tab, expected, number, F64(meters), card) == color
+      wind_to(tab, number)
+      place = tape_pixel(tab, expected, number, F64(meters))
+      expect rgb_at(tab, css("#sea"), place + card) == color
     }
   }
 }
@@ -164,12 +137,8 @@ fn show_tape_at(tab: BrowserTab, expected: Outing, meters: F64) -> Vector {
     number += 1
   }
 
-  tab.type("Time", "{number}")
-  wait(300ms)
-  box = tab.bounding_box(css("#sea"))
-  camera = sea_camera(expected, F64(number), Vector { x: box.width, y: box.height })
-  start = F64(expected.frame(ride.first).sighting.x) / 100.0
-  Vector { x: camera.to_pixels(Vector { x: start + meters }).x, y: box.height * 0.285 }
+  wind_to(tab, number)
+  tape_pixel(tab, expected, number, meters)
 }
 
 test "the tape is painted with its own numbers, which have every digit" {
@@ -195,18 +164,16 @@ test "the flags are painted with the peg's distance and the ride's" {
 
 test "each chart's scale is painted with its own numbers" {
   set_time_limit(2m)
-  (tab, _) = bent_starter_at_sea()
+  (tab, expected) = bent_starter_at_sea()
   wait(300ms)
   for (gauge, value, label) in [
     (Gauge.lift, 0.0, "0N"), (Gauge.lift, 100.0, "100N"),
     (Gauge.drag, 0.0, "0N"), (Gauge.drag, 50.0, "50N"),
     (Gauge.balance, 0.0, "0°"), (Gauge.balance, -30.0, "-30°"),
   ] {
-    chart = css("#chart-{gauge.name}")
-    box = tab.bounding_box(chart)
-    line_end = chart_point(Vector { x: box.width, y: box.height }, gauge, 1.0, value)
+    line_end = chart_pixel(tab, expected, gauge, expected.last_frame(), value)
     center = line_end - Vector { x: 16.0, y: 6.0 }
-    expect read_label(tab, chart, center, Vector { x: 40.0, y: 11.0 }) == label
+    expect read_label(tab, chart_of(gauge), center, Vector { x: 40.0, y: 11.0 }) == label
   }
 }
 
@@ -241,18 +208,8 @@ test "before the first wave, buoyancy holds up all 6.9 kg and nothing else acts"
   expect tab.texts(css(".readings li"))[4] == "Water level"
 }
 
-// Whether a chart has this color where it should draw this value for this frame.
-fn is_charted(
-  tab: BrowserTab,
-  gauge: Gauge,
-  share_of_time: F64,
-  value: F64,
-  color: (Int, Int, Int),
-) -> Bool {
-  chart = css("#chart-{gauge.name}")
-  box = tab.bounding_box(chart)
-  pixel = chart_point(Vector { x: box.width, y: box.height }, gauge, share_of_time, value)
-  found = tab.color_at(chart, pixel.x, pixel.y)
+// A chart's lines are thin, so their colors blend with what's behind them.
+fn looks_like(found: TestColor, color: (Int, Int, Int)) -> Bool {
   (found.r - color.0).abs() + (found.g - color.1).abs() + (found.b - color.2).abs() < 90
 }
 
@@ -261,19 +218,20 @@ test "the readings and the charts show a steady ride's forces, and nothing that'
   launch_with_nose(tab, 15)
   expected = Outing(:cove, starter_with_nose(15))
   steady = expected.frame(500)
-  share = 500.0 / F64(expected.last_frame())
   red = (0xd8, 0x43, 0x2f)
 
-  tab.type("Time", "400")
-  wait(300ms)
-  expect not is_charted(tab, :drag, share, -steady.forces.drag.x, red)
+  wind_to(tab, 400)
+  expect not looks_like(color_on_chart(tab, expected, :drag, 500, -steady.forces.drag.x), red)
 
-  tab.type("Time", "600")
-  wait(300ms)
-  expect is_charted(tab, :drag, share, -steady.forces.drag.x, red)
-  expect is_charted(tab, :lift, share, steady.forces.lift.y, (0x1a, 0x98, 0x50))
-  expect is_charted(tab, :lift, share, steady.forces.buoyancy.y, (0x2f, 0x6f, 0xd6))
-  expect is_charted(tab, :balance, share, steady.pose.pitch.to_degrees(), (0x7d, 0x45, 0xc7))
+  wind_to(tab, 600)
+  for (gauge, value, color) in [
+    (Gauge.drag, -steady.forces.drag.x, red),
+    (Gauge.lift, steady.forces.lift.y, (0x1a, 0x98, 0x50)),
+    (Gauge.lift, steady.forces.buoyancy.y, (0x2f, 0x6f, 0xd6)),
+    (Gauge.balance, steady.pose.pitch.to_degrees(), (0x7d, 0x45, 0xc7)),
+  ] {
+    expect looks_like(color_on_chart(tab, expected, gauge, 500, value), color)
+  }
 
   tab.type("Time", "500")
   forces = [steady.forces.lift.y, steady.forces.buoyancy.y, -steady.forces.drag.x]
@@ -283,29 +241,26 @@ test "the readings and the charts show a steady ride's forces, and nothing that'
 
 test "the balance chart shows both lines even where the board lies along the water" {
   (tab, expected) = bent_starter_at_sea()
-  tab.type("Time", "700")
-  wait(300ms)
+  wind_to(tab, 700)
 
   // In this frame they're less than a pixel apart.
   calm = expected.frame(130)
   expect calm.degrees_above_slope().abs() < 1.3
-  share = 130.0 / F64(expected.last_frame())
-  expect is_charted(tab, :balance, share, calm.pose.degrees(), (0x7d, 0x45, 0xc7))
-  expect is_charted(tab, :balance, share, calm.slope.to_degrees() + 3.0, (0x6f, 0xd3, 0xe8))
+  board = color_on_chart(tab, expected, :balance, 130, calm.pose.degrees())
+  water = color_on_chart(tab, expected, :balance, 130, calm.slope.to_degrees() + 3.0)
+  expect looks_like(board, (0x7d, 0x45, 0xc7)) and looks_like(water, (0x6f, 0xd3, 0xe8))
 }
 
 test "the charts are shaded for just the ride, and then for the buried nose" {
   tab = launched()
   expected = Outing(:cove, Design.starter())
   ride = expected.voyage.ride else panic("there was no ride")
-  tab.type("Time", "{expected.last_frame()}")
-  wait(300ms)
-  chart = css("#chart-drag")
+  wind_to(tab, expected.last_frame())
+  chart = chart_of(:drag)
   width = tab.bounding_box(chart).width
   shades = [ride.first - 4, ride.first + 4, ride.last - 4, ride.last + 4].map(number => {
-    color =
-      tab.color_at(chart, 8.0 + (width - 16.0) * F64(number) / F64(expected.last_frame()), 2.0)
-    (color.r, color.g, color.b)
+    x = 8.0 + (width - 16.0) * F64(number) / F64(expected.last_frame())
+    rgb_at(tab, chart, Vector { x, y: 2.0 })
   })
 
   yellow = (0xff, 0xf1, 0xb3)
@@ -315,12 +270,10 @@ test "the charts are shaded for just the ride, and then for the buried nose" {
 
 test "dragging along a chart moves the replay, until the button is let go" {
   tab = launched()
-  chart = css("#chart-lift")
+  chart = chart_of(:lift)
   width = tab.bounding_box(chart).width
-  tab.point_at(chart, width / 4.0, 20.0)
-  tab.pointer_down()
-  tab.point_at(chart, width / 2.0, 20.0)
-  tab.pointer_up()
+  points = [Vector { x: width / 4.0, y: 20.0 }, Vector { x: width / 2.0, y: 20.0 }]
+  stroke(tab, chart, points, is_finger: false)
   tab.point_at(chart, 20.0, 20.0)
   expect seconds(tab).is_near(Outing(:cove, Design.starter()).voyage.seconds() / 2.0, 0.1)
 }
@@ -328,16 +281,8 @@ test "dragging along a chart moves the replay, until the button is let go" {
 test "opening a chart's menu doesn't move the replay" {
   tab = launched()
   tab.type("Time", "60")
-  tab.right_click(css("#chart-lift"))
+  tab.right_click(chart_of(:lift))
   expect seconds(tab) == 1.0
-}
-
-fn color_in_sea(tab: BrowserTab, expected: Outing, frame: Int, point: Vector) -> (Int, Int, Int) {
-  wait(300ms)
-  box = tab.bounding_box(css("#sea"))
-  pixel = sea_camera(expected, F64(frame), Vector { x: box.width, y: box.height }).to_pixels(point)
-  color = tab.color_at(css("#sea"), pixel.x, pixel.y)
-  (color.r, color.g, color.b)
 }
 
 test "the picture has the board at its pitch, the iron where it has slid, and each force's arrow" {
@@ -345,7 +290,6 @@ test "the picture has the board at its pitch, the iron where it has slid, and ea
   expected = Outing(:cove, decoded(code))
   tab = new_tab("/?beach=cove&board={code}")
   tab.resize(1400, 1000)
-  tab.type("Time", "300")
   Frame { pose, forces, .. } = expected.frame(300)
   expect pose.pitch < -0.2 and pose.slide > 0.1
 
@@ -381,7 +325,6 @@ test "the face that's lit runs from the crest to the foot, and only during the r
     (first, 3.5, true),
     (first, 3.7, false),
   ] {
-    tab.type("Time", "{number}")
     sea = expected.sea(F64(number))
     x = sea.waves[0].crest + ahead
     color = color_in_sea(tab, expected, number, Vector { x, y: sea.surface(x).height + 0.015 })

@@ -1,12 +1,11 @@
 // Taking back one change, as the page does it.
 import test_tabs { BrowserTab, css, open_blank_tab, role }
-import ./bench { bench_camera }
 import ./helpers/playing {
   go_back, launch, new_phone, new_tab, skip, take_and_launch, take_board, try_noses,
 }
+import ./helpers/pointing { hold_over_strap }
 import ./helpers/reading { aboard, changes, distances, numbers, pegs_of, pins, starter_items }
 import ./helpers/samples { laden_code }
-import ./vector { Vector }
 
 with test_tabs
 
@@ -214,12 +213,7 @@ test "a second Enter doesn't take back the same words of the next try" {
 
 test "a press in the middle of a drag ends the drag, and changes nothing else" {
   tab = with_two_changes(new_tab())
-  box = tab.bounding_box(css("#bench"))
-  strap =
-    bench_camera(Vector { x: box.width, y: box.height }).to_pixels(Vector { x: 0.16, y: 0.12 })
-  tab.hover("Rubber duck")
-  tab.pointer_down()
-  tab.point_at(css("#bench"), strap.x, strap.y)
+  hold_over_strap(tab, "Rubber duck")
   expect changes(tab).has("Rubber duck added")
   tab.press_in("Tea tray added", "enter")
   tab.pointer_up()

@@ -1,24 +1,12 @@
 // Taps that slip, and swipes that scroll.
 import test_tabs { BrowserTab, css, wait }
+import ./helpers/pixels { chart_of }
 import ./helpers/playing { launch, launch_with_nose, new_phone, new_tab }
+import ./helpers/pointing { stroke }
 import ./helpers/reading { aboard }
 import ./vector { Vector }
 
 with test_tabs
-
-// Presses at the first of these points of a control, moves through the rest, and lets go.
-fn stroke(tab: BrowserTab, target: Str, points: [Vector], is_finger: Bool = true) {
-  if is_finger {
-    tab.finger_down(target, points[0].x, points[0].y)
-    for point in points[1..] { tab.finger_move(target, point.x, point.y) }
-    tab.finger_up()
-  } else {
-    tab.point_at(target, points[0].x, points[0].y)
-    tab.pointer_down()
-    for point in points[1..] { tab.point_at(target, point.x, point.y) }
-    tab.pointer_up()
-  }
-}
 
 const slip = [Vector { x: 20.0, y: 30.0 }, Vector { x: 28.0, y: 30.0 }]
 
@@ -111,9 +99,7 @@ fn drag_left(tab: BrowserTab, target: Str) {
 
 fn frame(tab: BrowserTab) -> Int { tab.value("Time").to_int() else panic("that isn't a frame") }
 
-const replay_controls: List<Text> = [
-  css("#chart-lift"), css("#chart-drag"), css("#chart-balance"), "Time",
-]
+const replay_controls: List<Text> = [chart_of(:lift), chart_of(:drag), chart_of(:balance), "Time"]
 
 test "a swipe up from a chart or from Time only scrolls, and a sideways drag moves the replay" {
   set_time_limit(2m)
@@ -208,7 +194,7 @@ test "a tap or a sideways drag on a slider or a chart does what a mouse does, ev
   for is_finger in [true, false] {
     tab = new_phone(browser: "{is_finger}")
     var shown = List<Text>()
-    for target in ["Nose bend", "Legs open", "Time", css("#chart-lift")[..]] {
+    for target in ["Nose bend", "Legs open", "Time", chart_of(:lift)[..]] {
       if target == "Time" {
         for button in ["Undo", "Undo", "Undo"] { tab.click(button) }
         shown.push(tab.screen())

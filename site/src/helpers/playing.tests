@@ -1,5 +1,5 @@
 // Opening the page, and what a player does on it.
-import test_tabs { BrowserTab, css, open_blank_tab, open_tab }
+import test_tabs { BrowserTab, css, open_blank_tab, open_tab, wait }
 
 // A page with few frames a second is quicker to test.
 const frames_a_second = 5
@@ -46,6 +46,12 @@ pub fn try_noses(tab: BrowserTab, noses: [Int]) {
     launch_with_nose(tab, nose)
     go_back(tab)
   }
+}
+
+// Pauses the replay at this frame, and waits until that has been drawn.
+pub fn wind_to(tab: BrowserTab, frame: Int) {
+  tab.type("Time", "{frame}")
+  wait(300ms)
 }
 
 pub fn take_board(tab: BrowserTab, link: Str) {
