@@ -1,5 +1,7 @@
+import test_tabs { css, open_tab, wait }
 import ./basket { Item }
 import ./design { Design, Spot }
+import ./helpers/pixels { rgb_at }
 import ./helpers/samples { Plan, build }
 import ./motion { Motion, steps_a_second }
 import ./sea { Sea }
@@ -72,4 +74,40 @@ test "the bath shows the rest that a board comes to from level" {
   craft = Craft(build(20, [(each(Item.jug, Item.milk), spot), (:iron, :deck(4))], legs: 12))
   rest = after_floating(craft, Pose {}, 90)
   expect (rest.pitch - Bath(craft).pose.pitch).to_degrees().abs() < 1.0
+}
+
+test "the bath test weighs the board, and says whether it floats" with test_tabs {
+  tab = open_tab("/")
+
+  // The board is 5.045 kg and 5.521 liters. Its three things add 1.85 kg and 7.6 liters.
+  expect tab.texts(css(".bath p")) == ["Weighs 6.9 kg, and can float 13.1 kg"]
+  tab.click("Strip it")
+  expect tab.texts(css(".bath [role=status]")) == ["Floats level"]
+  tab.click("Doorstop brick")
+  expect tab.texts(css(".bath p")) == ["Weighs 7.5 kg, and can float 6.7 kg"]
+  expect tab.texts(css(".bath [role=status]")) == ["Sinks"]
+  tab.type("Place", "Beneath, at the nose")
+  tab.click("Detergent jug")
+  tab.type("Place", "Beneath, at the tail")
+  expect tab.texts(css(".bath [role=status]")) == ["Topples over"]
+}
+
+test "the bath draws the heavy end lower, and the float that it hangs from in the water"
+    with test_tabs {
+  tab = open_tab("/")
+  tab.click("Strip it")
+  tab.click("Detergent jug")
+  tab.type("Place", "On top, at the nose")
+  tab.click("Doorstop brick")
+  tab.type("Place", "On top, at the tail")
+  wait(50ms)
+
+  // The jug has to be half under to hold the rest up, so it's the jug that breaks the surface.
+  box = tab.bounding_box(css("#bath"))
+  above_surface = box.height / 2.0 - 0.11 * min(box.width / 1.9, box.height / 0.72)
+  row = List.filled_by(80, i => {
+    rgb_at(tab, css("#bath"), Vector { x: box.width / 2.0 - 60.0 + F64(i) * 1.5, y: above_surface })
+  })
+
+  expect row.has((0xff, 0x8a, 0x3d))
 }

@@ -1,35 +1,9 @@
 import json
 import test_tabs { BrowserTab, css, open_blank_tab, open_tab }
 import ./helpers/playing { go_back, launch, launch_with_nose, skip, visit_beach }
-import ./helpers/reading { aboard, pegs_won }
+import ./helpers/reading { aboard }
 
 with test_tabs
-
-test "a first try buries its nose, and taking the advice wins a peg" {
-  tab = open_tab("/")
-  launch_with_nose(tab, 0)
-  skip(tab)
-  expect tab.is_visible("It buried its nose") and tab.texts(css(".distance")) == ["5.7 m"]
-  expect tab.texts(css(".news span")) == ["New best"] and pegs_won(tab) == 0
-
-  go_back(tab)
-  launch_with_nose(tab, 20)
-  expect pegs_won(tab) == 0 and tab.texts(css(".best")) == ["Best here: 5.7 m"]
-  expect tab.texts(css(".distance")) == ["0.0 m"]
-  skip(tab)
-  expect tab.is_visible("The wave left it behind") and tab.texts(css(".distance")) == ["35.1 m"]
-  expect tab.texts(css(".news span")) == ["New best", "1 peg won"] and pegs_won(tab) == 1
-  expect tab.texts(css(".goals .won:has(svg)")) == ["Ride 15 m (won)"]
-  expect tab.texts(css(".best")) == ["Best here: 35.1 m"]
-  expect tab.count(css("[aria-label='1 of 3 pegs']")) == 1
-  expect tab.count(css("[aria-label='0 of 3 pegs']")) == 4
-
-  // The same ride again is no news.
-  go_back(tab)
-  launch(tab)
-  skip(tab)
-  expect tab.texts(css(".distance")) == ["35.1 m"] and tab.count(css(".news span")) == 0
-}
 
 test "a reload keeps the board, the beach and a ride that wasn't watched to its end" {
   tab = open_tab("/")

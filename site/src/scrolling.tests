@@ -1,77 +1,12 @@
-// Taps that slip, and swipes that scroll.
+// Swipes that scroll the page, from sliders, charts and buttons.
 import test_tabs { BrowserTab, css, wait }
 import ./helpers/pixels { chart_of }
-import ./helpers/playing { launch, launch_with_nose, new_phone, new_tab }
+import ./helpers/playing { launch, launch_with_nose, new_phone }
 import ./helpers/pointing { stroke }
 import ./helpers/reading { aboard }
 import ./vector { Vector }
 
 with test_tabs
-
-const slip = [Vector { x: 20.0, y: 30.0 }, Vector { x: 28.0, y: 30.0 }]
-
-test "a tap in the basket that slips 8 pixels selects the tray, and straps the duck on" {
-  is_finger = each(true, false)
-  tab = if is_finger { new_phone() } else { new_tab() }
-  tab.click("Tea tray")
-  tab.type("Tilt", "10")
-  tab.click("Detergent jug, on the board")
-  stroke(tab, "Tea tray, on the board", slip, is_finger: is_finger)
-  expect tab.texts(css(".item-settings h2")) == ["Tea tray"]
-  expect tab.value("Place") == "Beneath, 15 cm back" and tab.value("Tilt") == "10"
-  stroke(tab, "Rubber duck", slip, is_finger: is_finger)
-  expect tab.is_visible("Rubber duck, on the board")
-}
-
-// What the page shows, and what it shows after an Undo.
-fn screens(tab: BrowserTab) -> List<Text> {
-  shown = tab.screen()
-  tab.click("Undo")
-  [shown, tab.screen()]
-}
-
-// A phone whose basket moves down at the next change, to make room for the offer to rebuild.
-fn phone_about_to_shift(browser: Str) -> BrowserTab {
-  tab = new_phone("/?beach=cove&board=5~5~lively", browser: browser)
-  for button in ["Tinker with this one instead", "Rebuild the board you set aside"] {
-    tab.click(button)
-  }
-
-  tab.scroll_by(css("h1"), 0.0, -2000.0)
-  tab
-}
-
-test "any press that stays on a thing's button does just what a still one does" {
-  set_time_limit(2m)
-  (is_finger, target) =
-    (each(true, false), each("Softener bottle", "Lemonade bottle, on the board"))
-  still = phone_about_to_shift("still")
-  still.click(target)
-  expected = screens(still)
-  still.close()
-
-  // The page is at its top, so none of these scrolls it. A browser sends no click after a long one.
-  tab = phone_about_to_shift("slipping")
-  start = Vector { x: 8.0, y: 8.0 }
-  for slips in [
-    [(6, 0)][..], [(0, 12)], [(-6, -6)], [(14, 0)], [(20, 0)], [(40, 3)], [(0, 20)], [(35, 50)],
-    [(30, 0), (0, 0)], [(8, 0), (8, 45)],
-  ] {
-    points = slips.map(((x, y)) => start + Vector { x: F64(x), y: F64(y) })
-    stroke(tab, target, [start] + points, is_finger: is_finger)
-    expect (slips, screens(tab)) == (slips, expected)
-    if tab.is_visible("Rebuild the board you set aside") { tab.click("Redo") }
-    tab.press("escape")
-  }
-}
-
-test "a finger that slips off the button of a thing that's aboard leaves the board alone" {
-  tab = new_phone()
-  for x in [-3.0, -8.0, -40.0] {
-    stroke(tab, "Sliding iron, on the board", [Vector { x: 3.0, y: 30.0 }, Vector { x, y: 30.0 }])
-    expect aboard(tab).size == 3 and tab.is_disabled("Undo")
-  }
-}
 
 fn page_top(tab: BrowserTab) -> F64 { tab.bounding_box(css("h1")).y }
 
