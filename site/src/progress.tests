@@ -1,7 +1,9 @@
+// What the browser remembers through a reload, and shares between tabs.
 import json
 import test_tabs { BrowserTab, css, open_blank_tab, open_tab }
 import ./helpers/playing { go_back, launch, launch_with_nose, skip, visit_beach }
 import ./helpers/reading { aboard }
+import ./helpers/samples { duck_link }
 
 with test_tabs
 
@@ -77,7 +79,7 @@ test "two tabs add to one logbook, and each keeps its own board and beach" {
 test "trying a friend's board in another tab doesn't take the place of the one being built" {
   own = open_tab("/")
   own.click("Tea tray")
-  other = open_tab("/?beach=cove&board=5~5~lively~duck.1.0")
+  other = open_tab(duck_link)
   other.click("Tinker with this one instead")
   other.close()
   own.reload()

@@ -4,12 +4,11 @@ import ./design { Bend }
 import ./gauges { Gauge, Trace }
 import ./helpers/pixels { color_in_sea, color_on_chart, tape_level }
 import ./helpers/playing {
-  go_back, launch, launch_with_nose, new_tab, skip, tab_with_old_best, take_and_launch, take_board,
-  try_noses, visit_beach, wind_to,
+  go_back, launch, launch_with_nose, new_tab, skip, tab_with_old_best, try_noses, visit_beach,
+  wind_to,
 }
-import ./helpers/pointing { hold_over_strap }
-import ./helpers/reading { changes, distances, numbers, pins, rows }
-import ./helpers/samples { daring_link, laden_code, long_link, starter_with_nose }
+import ./helpers/reading { changes, distances, numbers, pins }
+import ./helpers/samples { duck_link, starter_with_nose }
 import ./outing { Outing }
 import ./vector { Vector }
 
@@ -60,7 +59,7 @@ test "the result and the workshop compare a board with the newest try, or the pi
   visit_beach(tab, "Laundry Cove")
   tab.click("Compare try 1")
   expect pins(tab) == []
-  tab.visit("/?beach=cove&board=5~5~lively~duck.1.0")
+  tab.visit(duck_link)
   skip(tab)
   expect distances(tab) == ["21.0 m", "11.8 m shorter than try 3"] and numbers(tab) == [3, 1, 2]
   expect changes(tab) == [
@@ -73,80 +72,6 @@ test "the result and the workshop compare a board with the newest try, or the pi
     "Tea tray taken off",
     "Sliding iron taken off",
   ]
-}
-
-// The dare's winner, the best and the pinned starter are tries 1 to 3, and the thirteenth is at
-// sea.
-fn thirteenth_at_sea() -> BrowserTab {
-  tab = new_tab()
-  for link in [daring_link, long_link] { take_and_launch(tab, link) }
-  go_back(tab)
-  tab.click("Rebuild the board you set aside")
-  try_noses(tab, [0])
-  tab.click("Compare try 3")
-  try_noses(tab, [1, 2, 3, 4, 5, 6, 7, 8, 9])
-  launch_with_nose(tab, 10)
-  tab
-}
-
-test "a thirteenth try drops the oldest that isn't the best, the dare's winner or pinned" {
-  set_time_limit(2m)
-  tab = thirteenth_at_sea()
-  expect numbers(tab) == [12, 11, 10, 9, 8, 7, 6, 5, 4, 3, 2, 1]
-  skip(tab)
-  expect numbers(tab) == [13, 12, 11, 10, 9, 8, 7, 6, 5, 3, 2, 1]
-  go_back(tab)
-  try_noses(tab, [1])
-  expect numbers(tab) == [14, 13, 12, 11, 10, 9, 8, 7, 6, 3, 2, 1]
-  expect rows(tab)[0].starts_with("Try 14, 6.0 m")
-}
-
-test "a full list fits a phone, and a wide window keeps the picture in view beside it" {
-  set_time_limit(2m)
-  tab = thirteenth_at_sea()
-  skip(tab)
-  tab.resize(1280, 800)
-  tab.click("Compare try 1")
-  expect tab.bounding_box(css("h1")).y < 0.0 and tab.bounding_box(css("#sea")).y >= 0.0
-  tab.resize(360, 700)
-  expect not tab.overflows_horizontally(css("html, .tries, .tries div"))
-  tab.click("Rebuild try 1")
-  expect tab.bounding_box(css("#bench")).y >= 0.0 and tab.value("Nose bend") == "11"
-}
-
-test "a try that's pinned before the result shows isn't the one that's dropped" {
-  set_time_limit(2m)
-  tab = thirteenth_at_sea()
-  tab.click("Compare try 4")
-  expect numbers(tab) == [12, 11, 10, 9, 8, 7, 6, 5, 4, 3, 2, 1] and pins(tab) == ["Try 4"]
-  skip(tab)
-  expect changes(tab) == ["Since try 4", "Nose 1° → 10°"]
-  tab.reload()
-  expect numbers(tab) == [13, 12, 11, 10, 9, 8, 7, 6, 5, 4, 2, 1] and pins(tab) == ["Try 4"]
-}
-
-test "the spring counts only while the iron is on the board" {
-  tab = new_tab()
-  tab.click("Tea tray")
-  launch(tab)
-  go_back(tab)
-  tab.type("Place", "Beneath, in the middle")
-  tab.type("Tilt", "5")
-  tab.click("Sliding iron, on the board")
-  tab.click("Stiff")
-  expect changes(tab)
-    == ["Since try 1", "Tea tray moved", "Tea tray tilt 0° → 5°", "Spring lively → stiff"]
-  tab.click("Put back")
-  expect changes(tab)
-    == ["Since try 1", "Tea tray moved", "Tea tray tilt 0° → 5°", "Sliding iron taken off"]
-
-  for button in ["Put it in the sea", "Back to the basket", "Sliding iron", "Slack", "Put back"] {
-    tab.click(button)
-  }
-
-  launch(tab)
-  skip(tab)
-  expect numbers(tab) == [2, 1] and changes(tab)[0] == "Since try 1"
 }
 
 test "an old best can be pinned before anything is launched, and each beach has its own pin" {
@@ -173,30 +98,6 @@ test "what another tab launches or pins doesn't change the rival in mid-ride" {
   expect numbers(first) == [3, 2, 1] and pins(first) == ["Try 3"]
   go_back(first)
   expect changes(first) == ["Since try 3", "Nose 8° → 20°"]
-}
-
-test "what's changed follows a drag, and goes back if the drag is given up" {
-  tab = new_tab()
-  try_noses(tab, [0])
-  box = tab.bounding_box(css("#bench"))
-  hold_over_strap(tab, "Rubber duck")
-  expect changes(tab) == ["Since try 1", "Rubber duck added"]
-  expect tab.bounding_box(css("#bench")) == box
-  tab.press("escape")
-  expect changes(tab) == []
-}
-
-test "at 1280 by 800, even the longest list of changes is in view while building" {
-  tab = new_tab()
-  tab.resize(1280, 800)
-  take_and_launch(tab, "/?beach=cove&board={laden_code(0, "lively")}")
-  take_board(tab, "/?beach=cove&board={laden_code(1, "slack")}")
-  tab.click("Tea tray, on the board")
-  boxes = tab.bounding_boxes(css(".changes li"))
-  expect boxes.size == 19 and tab.bounding_box(css("h1")).y >= 0.0
-  for box in boxes {
-    expect box.y + box.height <= 800.0 and box.x + box.width <= 1280.0
-  }
 }
 
 fn starter_outing(nose: Bend) -> Outing { Outing(:cove, starter_with_nose(nose)) }

@@ -1,3 +1,4 @@
+// The replay: its clock, its tape measure, its charts and its picture.
 import test_tabs { BrowserTab, TestColor, css, wait }
 import ./board_code
 import ./helpers/lettering { read_label, sharpness }

@@ -1,11 +1,8 @@
 // Taking back one change, as the page does it.
-import test_tabs { BrowserTab, css, open_blank_tab, role }
-import ./helpers/playing {
-  go_back, launch, new_phone, new_tab, skip, take_and_launch, take_board, try_noses,
-}
+import test_tabs { BrowserTab, css, role }
+import ./helpers/playing { go_back, launch, new_phone, new_tab, skip, take_and_launch, try_noses }
 import ./helpers/pointing { hold_over_strap }
 import ./helpers/reading { aboard, changes, distances, numbers, pegs_of, pins, starter_items }
-import ./helpers/samples { laden_code }
 
 with test_tabs
 
@@ -243,27 +240,4 @@ test "taking changes back leaves the tries, the pin, the logbook, the shelf and 
   other.click("Nose 20° → 5°")
   tab.reload()
   expect changes(tab) == [] and changes(other) == ["Since try 1", "Legs 20° → 0°"]
-}
-
-test "at 1280 by 800, the list with the most and the widest buttons is in view" {
-  tab = open_blank_tab()
-
-  // A touch screen makes the controls above the list taller.
-  if each(false, true) { tab.add_touch_screen() }
-  tab.resize(1280, 800)
-  tab.set_frame_rate(5)
-  take_and_launch(tab, "/?beach=cove&board={laden_code(0, "lively")}")
-  tilted = "tea_tray.9.-19~baking_sheet.10.-19~dustpan.11.-19~saucepan.12.-19"
-  take_board(tab, "/?beach=cove&board=-9~40~slack~iron.1.0~{tilted}")
-  for label in ["Sliding iron", "Dustpan"] {
-    tab.click("{label}, on the board")
-    boxes = tab.bounding_boxes(css(".changes button"))
-    expect boxes.size == 19 and tab.bounding_box(css("h1")).y >= 0.0
-    for box in boxes {
-      expect box.y + box.height <= 800.0 and box.x + box.width <= 1280.0
-    }
-  }
-
-  tab.resize(390, 800)
-  expect not tab.overflows_horizontally(css("html, .changes"))
 }

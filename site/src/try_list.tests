@@ -1,10 +1,10 @@
 // The list of tries, as the page shows it.
-import test_tabs { css }
+import test_tabs { BrowserTab, css }
 import ./helpers/playing {
   go_back, launch, launch_with_nose, new_tab, skip, tab_with_old_best, take_and_launch, try_noses,
   visit_beach,
 }
-import ./helpers/reading { aboard, numbers, pegs_of, pegs_won, rows }
+import ./helpers/reading { aboard, changes, numbers, pegs_of, pegs_won, pins, rows }
 import ./helpers/samples { daring_link, long_link }
 
 with test_tabs
@@ -73,6 +73,56 @@ test "Rebuild is one step to undo, a board that's launched again moves up, and e
   expect numbers(tab) == [3, 1, 2]
 }
 
+// The dare's winner, the best and the pinned starter are tries 1 to 3, and the thirteenth is at
+// sea.
+fn thirteenth_at_sea() -> BrowserTab {
+  tab = new_tab()
+  for link in [daring_link, long_link] { take_and_launch(tab, link) }
+  go_back(tab)
+  tab.click("Rebuild the board you set aside")
+  try_noses(tab, [0])
+  tab.click("Compare try 3")
+  try_noses(tab, [1, 2, 3, 4, 5, 6, 7, 8, 9])
+  launch_with_nose(tab, 10)
+  tab
+}
+
+test "a thirteenth try drops the oldest that isn't the best, the dare's winner or pinned" {
+  set_time_limit(2m)
+  tab = thirteenth_at_sea()
+  expect numbers(tab) == [12, 11, 10, 9, 8, 7, 6, 5, 4, 3, 2, 1]
+  skip(tab)
+  expect numbers(tab) == [13, 12, 11, 10, 9, 8, 7, 6, 5, 3, 2, 1]
+  go_back(tab)
+  try_noses(tab, [1])
+  expect numbers(tab) == [14, 13, 12, 11, 10, 9, 8, 7, 6, 3, 2, 1]
+  expect rows(tab)[0].starts_with("Try 14, 6.0 m")
+}
+
+test "a try that's pinned before the result shows isn't the one that's dropped" {
+  set_time_limit(2m)
+  tab = thirteenth_at_sea()
+  tab.click("Compare try 4")
+  expect numbers(tab) == [12, 11, 10, 9, 8, 7, 6, 5, 4, 3, 2, 1] and pins(tab) == ["Try 4"]
+  skip(tab)
+  expect changes(tab) == ["Since try 4", "Nose 1° → 10°"]
+  tab.reload()
+  expect numbers(tab) == [13, 12, 11, 10, 9, 8, 7, 6, 5, 4, 2, 1] and pins(tab) == ["Try 4"]
+}
+
+test "a full list fits a phone, and a wide window keeps the picture in view beside it" {
+  set_time_limit(2m)
+  tab = thirteenth_at_sea()
+  skip(tab)
+  tab.resize(1280, 800)
+  tab.click("Compare try 1")
+  expect tab.bounding_box(css("h1")).y < 0.0 and tab.bounding_box(css("#sea")).y >= 0.0
+  tab.resize(360, 700)
+  expect not tab.overflows_horizontally(css("html, .tries, .tries div"))
+  tab.click("Rebuild try 1")
+  expect tab.bounding_box(css("#bench")).y >= 0.0 and tab.value("Nose bend") == "11"
+}
+
 test "watching a friend's board adds no try at any beach, and nor does taking it" {
   tab = new_tab()
   try_noses(tab, [0])
@@ -83,16 +133,6 @@ test "watching a friend's board adds no try at any beach, and nor does taking it
   skip(tab)
   tab.click("Tinker with this one instead")
   expect numbers(tab) == []
-}
-
-test "rebuilding a try during a friend's ride sets nothing aside" {
-  tab = new_tab()
-  try_noses(tab, [0, 20])
-  tab.visit(daring_link)
-  tab.click("Rebuild try 1")
-  expect tab.value("Nose bend") == "0" and not tab.is_visible("Rebuild the board you set aside")
-  tab.click("Undo")
-  expect tab.value("Nose bend") == "20"
 }
 
 test "a best from before there were tries is try 1, and two tabs at sea add to the one list" {

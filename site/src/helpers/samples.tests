@@ -44,6 +44,11 @@ pub fn laden_code(shift: Int, spring: Str) -> Text {
   code
 }
 
+pub const duck_link = "/?beach=cove&board=5~5~lively~duck.1.0"
+
+// This is the starter, at Long Rinse.
+pub const rinse_link = "/?beach=rinse&board=0~20~lively~jug.11.0~lemonade.16.0~iron.3.0"
+
 // At Laundry Cove, the first of these wins the dare, and the second the long ride.
 pub const daring_link =
   "/?beach=cove&board=11~0~lively~jug.13.0~softener.1.0~iron.2.0~brick.19.0~sock.0.0"
