@@ -26,6 +26,15 @@ test "a bare board isn't told to fold, bend or move what it can't" with test_tab
   expect result_of(link)[1..] == [headline, words]
 }
 
+test "when nothing else can be done, the last resort is another bend in the nose" with test_tabs {
+  floats = "jug.11.0~softener.10.0~lemonade.16.0~milk.13.0~duck.14.0"
+  expect result_of("/?beach=suds&board=0~0~lively~{floats}~dustpan.7.0~saucepan.2.0") == [
+    "0.0 m",
+    "The waves rolled under it",
+    "It dragged too much to be caught. Try another bend in the nose.",
+  ]
+}
+
 // Something that the workshop lets a player do to one thing. `from` is none if it's in the basket.
 data Move { kind: Kind, from: Spot?, to: Spot, shift: Vector }
 

@@ -44,6 +44,27 @@ test "a drag that misses the board attaches nothing, and one off the board puts 
   expect aboard(tab).has("Rubber duck")
 }
 
+fn drag_out_and_back(tab: BrowserTab, button: Str) {
+  hold_over_strap(tab, button)
+  tab.hover(button)
+  tab.pointer_up()
+}
+
+test "a drag that comes back to its own button isn't a click, but the next press is" {
+  tab = new_tab()
+  tab.click("Tea tray")
+  tab.type("Tilt", "10")
+  drag_out_and_back(tab, css(".basket button", text: "Tea tray"))
+  expect aboard(tab) == starter_items
+  tab.click("Undo")
+  expect aboard(tab).has("Tea tray") and tab.value("Tilt") == "10"
+
+  drag_out_and_back(tab, css(".basket button", text: "Rubber duck"))
+  expect not aboard(tab).has("Rubber duck")
+  tab.click("Rubber duck")
+  expect aboard(tab).has("Rubber duck")
+}
+
 test "a thing that's dropped in the basket isn't caught by a foot just above it" {
   tab = open_tab("/")
   tab.type("Legs open", "40")

@@ -1,8 +1,10 @@
 // What the browser remembers through a reload, and shares between tabs.
 import json
 import test_tabs { BrowserTab, css, open_blank_tab, open_tab }
-import ./helpers/playing { go_back, launch, launch_with_nose, skip, visit_beach }
-import ./helpers/reading { aboard }
+import ./helpers/playing {
+  go_back, launch, launch_with_nose, new_tab, set_unseen_spring, skip, take_and_launch, visit_beach,
+}
+import ./helpers/reading { aboard, changes, starter_items }
 import ./helpers/samples { duck_link }
 
 with test_tabs
@@ -54,6 +56,17 @@ test "the board that's rebuilt is the one that beat the last best, and rides as 
   expect tab.texts(css(".distance")) == ["35.1 m"]
 }
 
+test "the best board is offered even if only an unseen spring differs, and brings that back" {
+  tab = new_tab()
+  take_and_launch(tab, duck_link)
+  go_back(tab)
+  expect not tab.is_visible("Rebuild that board")
+  set_unseen_spring(tab, "Stiff")
+  expect changes(tab) == []
+  for button in ["Rebuild that board", "Sliding iron"] { tab.click(button) }
+  expect tab.texts(css("[aria-label=Spring] [aria-pressed=true]")) == ["Lively"]
+}
+
 test "changing the beach at sea launches the same board there" {
   tab = open_tab("/")
   launch_with_nose(tab, 0)
@@ -88,6 +101,17 @@ test "trying a friend's board in another tab doesn't take the place of the one b
 
 fn board_and_beach(tab: BrowserTab) -> List<Text> {
   tab.texts(css(".aboard, .slider output, [role=tab][aria-selected=true]"))
+}
+
+test "a tab that has chosen only a beach keeps it, and reloads with the newest board" {
+  first = new_tab()
+  visit_beach(first, "Long Rinse")
+  second = new_tab()
+  second.click("Strip it")
+  visit_beach(second, "Suds Bay")
+  expect aboard(first) == starter_items
+  first.reload()
+  expect board_and_beach(first) == ["Long Rinse", "0°", "0°"] and first.is_disabled("Undo")
 }
 
 test "however a tab's board and beach were chosen, no other tab changes what it reloads" {

@@ -2,7 +2,7 @@
 import test_tabs { BrowserTab, css }
 import ./design { Bend }
 import ./gauges { Gauge, Trace }
-import ./helpers/pixels { color_in_sea, color_on_chart, tape_level }
+import ./helpers/pixels { color_in_sea, color_on_chart, iron_purple, tape_level }
 import ./helpers/playing {
   go_back, launch, launch_with_nose, new_tab, skip, tab_with_old_best, try_noses, visit_beach,
   wind_to,
@@ -156,11 +156,12 @@ test "the ghost is the rival's own ride, drawn pale, and it's gone once that has
     tab.click("Arrows")
   }
 
-  // The iron is purple, so it has less green than the sea. The board's own has 0x5c.
+  // The iron is purple, so it has less green than the sea.
   for frame in [320, 360] {
     ghost = color_in_sea(raced, mine, frame, iron_in(theirs, frame)).1
-    expect 0x5c + 15 < ghost < color_in_sea(alone, mine, frame, iron_in(theirs, frame)).1 - 15
-    expect color_in_sea(raced, mine, frame, iron_in(mine, frame)) == (0x6c, 0x5c, 0xe0)
+    sea = color_in_sea(alone, mine, frame, iron_in(theirs, frame)).1
+    expect iron_purple.1 + 15 < ghost < sea - 15
+    expect color_in_sea(raced, mine, frame, iron_in(mine, frame)) == iron_purple
   }
 
   // A nose at 4° keeps the ghost's last place in the picture, and doesn't cover it.
@@ -175,6 +176,25 @@ test "the ghost is the rival's own ride, drawn pale, and it's gone once that has
     colors = [raced, alone].map(tab => color_in_sea(tab, near, frame, iron_in(theirs, last)))
     expect (colors[0] != colors[1]) == is_there
   }
+}
+
+test "the ghost has its own iron, though my board has none" {
+  var design = starter_with_nose(20)
+  design.detach(:iron)
+  (mine, theirs) = (Outing(:cove, design), starter_outing(0))
+  (raced, alone) = (new_tab(browser: "raced"), new_tab(browser: "alone"))
+  try_noses(raced, [0])
+  for tab in [raced, alone] {
+    for button in ["Sliding iron, on the board", "Put back"] { tab.click(button) }
+    launch_with_nose(tab, 20)
+    tab.resize(1400, 600)
+    tab.click("Arrows")
+  }
+
+  expect label_at(raced, 360) == "Try 1: 1.9 m behind" and raced.texts(css(".clock")) == ["6.0 s"]
+  greens = [raced, alone].map(tab => color_in_sea(tab, mine, 360, iron_in(theirs, 360)).1)
+  expect iron_purple.1 + 15 < greens[0] < greens[1] - 15
+  expect color_in_sea(raced, mine, 360, iron_in(mine, 360)).1 > iron_purple.1 + 15
 }
 
 test "a rival with a longer ride changes nothing of the replay's length, figures or tape" {

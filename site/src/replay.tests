@@ -2,7 +2,9 @@
 import test_tabs { BrowserTab, TestColor, css, wait }
 import ./board_code
 import ./helpers/lettering { read_label, sharpness }
-import ./helpers/pixels { chart_of, chart_pixel, color_in_sea, color_on_chart, rgb_at, tape_pixel }
+import ./helpers/pixels {
+  chart_of, chart_pixel, color_in_sea, color_on_chart, iron_purple, rgb_at, tape_pixel,
+}
 import ./helpers/playing { go_back, launch_with_nose, new_tab, skip, wind_to }
 import ./helpers/pointing { stroke }
 import ./helpers/samples { decoded, starter_with_nose }
@@ -308,7 +310,7 @@ test "the picture has the board at its pitch, the iron where it has slid, and ea
   tab.click("Arrows")
   expect color_in_sea(tab, expected, 300, along) != (0x2f, 0x6f, 0xd6)
   iron_body = pose.place(Vector { x: -0.15 + pose.slide + 0.04, y: 0.06 })
-  expect color_in_sea(tab, expected, 300, iron_body) == (0x6c, 0x5c, 0xe0)
+  expect color_in_sea(tab, expected, 300, iron_body) == iron_purple
 }
 
 test "the face that's lit runs from the crest to the foot, and only during the ride" {

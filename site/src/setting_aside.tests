@@ -3,7 +3,9 @@ import json
 import random
 import test_tabs { BrowserTab, css, open_blank_tab, open_tab }
 import ./design { Bend, Design }
-import ./helpers/playing { go_back, launch, new_tab, skip, take_and_launch, take_board, try_noses }
+import ./helpers/playing {
+  go_back, launch, new_tab, set_unseen_spring, skip, take_and_launch, take_board, try_noses,
+}
 import ./helpers/reading { aboard, pegs_won }
 import ./helpers/samples { daring_link, decoded, duck_link, rinse_link }
 import ./shelf { Shelf }
@@ -156,11 +158,6 @@ test "with no room to save, my board is still offered until a reload, and a noti
   expect tab.has_text(css("#notices"), "couldn't be saved")
   tab.click(offer)
   expect on_the_line(tab) == my_board
-}
-
-// Leaves a board that has no iron as it was, apart from its spring.
-fn set_unseen_spring(tab: BrowserTab, spring: Str) {
-  for button in ["Sliding iron", spring, "Put back"] { tab.click(button) }
 }
 
 test "a friend's board is just as it came if only the spring of an iron in the basket was changed" {

@@ -73,6 +73,31 @@ test "Rebuild is one step to undo, a board that's launched again moves up, and e
   expect numbers(tab) == [3, 1, 2]
 }
 
+test "at sea, the arrow keys launch at each beach that they pass" {
+  tab = new_tab()
+  launch(tab)
+  chosen = css("[role=tab][aria-selected=true]")
+  tab.focus(chosen)
+  for _ in 0..2 { tab.press("right") }
+  go_back(tab)
+  expect tab.texts(chosen) == ["The Washboard"]
+  for (beach, listed) in [
+    ("The Washboard", "Try 1, 0.0 m"),
+    ("Suds Bay", "Try 1, 0.0 m"),
+    ("Laundry Cove", "Try 1, 5.7 m"),
+    ("The Mangle", ""),
+  ] {
+    visit_beach(tab, beach)
+    expect tab.texts(css("td.try-number, td.try-distance")).join(", ") == listed
+  }
+}
+
+test "a double click on the launch button launches, and comes straight back" {
+  tab = new_tab()
+  tab.double_click("Put it in the sea")
+  expect tab.is_visible("Put it in the sea") and rows(tab) == ["Try 1, 5.7 m, It buried its nose"]
+}
+
 // The dare's winner, the best and the pinned starter are tries 1 to 3, and the thirteenth is at
 // sea.
 fn thirteenth_at_sea() -> BrowserTab {

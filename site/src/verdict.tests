@@ -164,3 +164,20 @@ test "a passing dip or tip doesn't hide the real mishap, and a dive may end in a
   craft = Craft(decoded(code))
   expect verdict(Voyage(craft, beach.surf()), Bath(craft).flotation, beach) == ending
 }
+
+test "with no ride, a capsize that comes just before a dive is the one blamed" with test_tabs {
+  floats = "jug.15.0~lemonade.6.0~milk.17.0~duck.3.0"
+  code = "-10~34~stiff~{floats}~baking_sheet.16.0~dustpan.18.0~saucepan.12.0~brick.0.0~sock.19.0"
+  sightings = Voyage(Craft(decoded(code)), Beach.mangle.surf()).frames.map(it => it.sighting)
+  capsize = sightings.find_where(it => not it.is_upright) else panic("it never capsized")
+  expect sightings.find_where(it => it.nose_depth > 12) == capsize + 8
+  expect result_of("/?beach=mangle&board={code}")
+    == ["0.0 m", "It flipped", "Spread the floats toward both ends, or hang some weight lower."]
+}
+
+test "an ending tells why the ride ended, even if the wave takes hold again" with test_tabs {
+  tab = open_tab("/?beach=suds&board=-8~0~slack~jug.14.0~baking_sheet.8.18~saucepan.2.0")
+  tab.type("Time", tab.attribute("Time", "max") else panic("the slider has no end"))
+  expect tab.texts(css(".commentary, .distance, .verdict h2"))
+    == ["Wave 1 has hold of it", "20.1 m", "The wave left it behind"]
+}

@@ -8,6 +8,8 @@ import ../gauges { Gauge }
 import ../outing { Outing }
 import ../vector { Vector }
 
+pub const iron_purple = (0x6c, 0x5c, 0xe0)
+
 pub fn size_of(tab: BrowserTab, target: Str) -> Vector {
   box = tab.bounding_box(target)
   Vector { x: box.width, y: box.height }

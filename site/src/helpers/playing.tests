@@ -48,6 +48,11 @@ pub fn try_noses(tab: BrowserTab, noses: [Int]) {
   }
 }
 
+// Leaves a board that has no iron as it was, apart from its spring.
+pub fn set_unseen_spring(tab: BrowserTab, spring: Str) {
+  for button in ["Sliding iron", spring, "Put back"] { tab.click(button) }
+}
+
 // Pauses the replay at this frame, and waits until that has been drawn.
 pub fn wind_to(tab: BrowserTab, frame: Int) {
   tab.type("Time", "{frame}")
