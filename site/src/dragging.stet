@@ -1,5 +1,5 @@
-// A drag on the workshop's canvas, or out of the basket. It changes nothing until it's let go, so
-// one that's interrupted leaves the board as it was.
+// A press on the workshop's canvas or in the basket, which may become a drag. A drag changes
+// nothing until it's let go, so one that's interrupted leaves the board as it was.
 import browser
 import page
 import ./basket { Item }
@@ -10,43 +10,51 @@ import ./workshop
 // A press that wanders fewer pixels than this is a click.
 const click_slop = 5.0
 
-// `start` and `at` are in pixels from the window's corner. `target` is the same place as `at` on
-// the bench, and is none until the pointer has moved.
-data Drag {
-  grip: Grip,
-  pointer: Int,
-  start: Vector,
-  at: Vector,
-  target: Vector? = none,
-  is_outside: Bool = false,
-}
+// A press on a thing's button that doesn't become a drag picks that thing. `click_button` finishes
+// the pick, or `lift_finger` does if a finger has slipped. The browser sends both of their events
+// after the pointer has gone, so `tap_only` and `after_drag` last until the next press.
+type Press =
+  | idle
+  // It holds something on the canvas, and becomes a drag once it wanders.
+  | on_grip(grip: Grip, pointer: Int, start: Vector)
+  // It holds a thing's button, and becomes a drag once it wanders off that.
+  | on_button(tap: Tap, pointer: Int)
+  // It began on a thing's button, and can't become a drag any more.
+  | tap_only(Tap)
+  | dragging(Drag)
+  // A drag was dropped or given up, so a click that follows isn't a pick.
+  | after_drag
 
-// A press on a thing's button in the basket, which is a tap for as long as it stays there. `corner`
-// and `size` are the button's, and `scroll` is the page's, when it was pressed.
+// `corner` and `size` are the button's, and `scroll` is the page's, when it was pressed. `corner`
+// and `start` are in pixels from the window's corner.
 data Tap { item: Item, corner: Vector, size: Vector, scroll: F64, start: Vector, has_slipped: Bool }
+
+// `at` is in pixels from the window's corner, and `target` is the same place on the bench.
+data Drag { grip: Grip, pointer: Int, at: Vector, target: Vector, is_outside: Bool }
+
+fn has_wandered(start: Vector, at: Vector) -> Bool { (at - start).length() >= click_slop }
 
 fn Tap.is_on_button(self, at: Vector) -> Bool {
   0.0 <= at.x - @corner.x <= @size.x and 0.0 <= at.y - @corner.y <= @size.y
 }
 
-var drag: Drag? = none
-var tap: Tap? = none
-var has_dragged = false
+fn Tap.moved_to(self, at: Vector) -> Tap {
+  Tap { ..self, has_slipped: @has_slipped or has_wandered(@start, at) }
+}
+
+var press = Press.idle
 
 pub var is_over_grip = false
 
+live drag: Drag? = if @press is :dragging(held) { held } else { none }
+
 // The design as it would be if the drag ended now.
 pub live preview = match @drag {
-  some(Drag { grip, target: some(point), is_outside, .. }) =>
-    dragged(workshop.design, grip, point, is_outside: is_outside)
-  else => workshop.design
+  some(held) => dragged(workshop.design, held.grip, held.target, is_outside: held.is_outside)
+  none => workshop.design
 }
 
-live carried: Item? = if @drag is some(Drag { grip: :item(item), target: some(_), .. }) {
-  item
-} else {
-  none
-}
+live carried: Item? = if @drag?.grip is some(:item(item)) { item } else { none }
 
 pub live highlighted = if @carried is none { workshop.selected } else { @carried }
 
@@ -69,20 +77,17 @@ fn is_outside_bench(at: Vector) -> Bool {
   not (0.0 <= at.x - box.x <= box.width and 0.0 <= at.y - box.y <= box.height)
 }
 
-fn begin(grip: Grip, event: PointerEvent) {
-  @has_dragged = false
-  @tap = none
-  @drag = Drag { grip, pointer: event.id, start: in_window(event), at: in_window(event) }
-}
-
 fn is_held_by_another(event: PointerEvent) -> Bool {
-  @drag is some(held) and held.pointer != event.id
+  match @press {
+    :on_grip(_, pointer, _) | :on_button(_, pointer) => pointer != event.id
+    :dragging(held) => held.pointer != event.id
+    :idle | :tap_only(_) | :after_drag => false
+  }
 }
 
 pub fn press_button(item: Item, event: PointerEvent) {
   if event.button != 0 or is_held_by_another(event) { return }
-  begin(:item(item), event)
-  @tap = Tap {
+  tap = Tap {
     item,
     corner: in_window(event) - Vector { x: event.x, y: event.y },
     size: Vector { x: event.width, y: event.height },
@@ -92,20 +97,8 @@ pub fn press_button(item: Item, event: PointerEvent) {
   }
 
   // A finger on a thing that's aboard only taps or scrolls, even if it slips off the button.
-  if event.touch and workshop.design.has(item) { cancel() }
-}
-
-// A browser sends no click for a finger that has slipped far, so any that has slipped picks here.
-pub fn lift_finger(item: Item, touch: TouchEvent) {
-  pressed = @tap else return
-  finger = touch.changed_touches.first() else return
-  has_stayed = pressed.is_on_button(Vector { x: finger.client_x, y: finger.client_y })
-    and pressed.scroll == window.scroll_y
-  if pressed.item == item and pressed.has_slipped and has_stayed {
-    // The pick may move the basket, so a click that did follow could land on something else.
-    if touch.cancelable { touch.prevent_default() }
-    workshop.pick(item)
-  }
+  may_drag = not (event.touch and workshop.design.has(item))
+  @press = if may_drag { :on_button(tap, event.id) } else { :tap_only(tap) }
 }
 
 // A press takes hold of what's under it. On a free strap, it moves the selected item there.
@@ -114,43 +107,74 @@ pub fn press_bench(event: PointerEvent) {
   point = on_bench(event) else return
   if workshop.selected is some(item) and strap_at(workshop.design, item, point) is some(spot) {
     workshop.attach(item, spot)
-    begin(:item(item), event)
+    @press = :on_grip(:item(item), event.id, in_window(event))
   } else if grip_at(workshop.design, point) is some(grip) {
     if grip is :item(item) { workshop.select(item) }
-    begin(grip, event)
+    @press = :on_grip(grip, event.id, in_window(event))
   } else {
     workshop.select(none)
   }
 }
 
 pub fn move(event: PointerEvent) {
-  point = on_bench(event) else return
-  @is_over_grip = grip_at(@preview, point) is not none
+  target = on_bench(event) else return
+  @is_over_grip = grip_at(@preview, target) is not none
   if is_held_by_another(event) { return }
   at = in_window(event)
-  if edit @tap is some(tap) {
-    if (at - tap.start).length() >= click_slop { tap.has_slipped = true }
-    if tap.is_on_button(at) { return }
+  match @press {
+    :on_grip(grip, _, start) => if has_wandered(start, at) { drag_to(target, grip, event) }
+    :on_button(tap, _) if has_wandered(tap.start, at) and not tap.is_on_button(at) =>
+      drag_to(target, :item(tap.item), event)
+    :on_button(tap, pointer) => @press = :on_button(tap.moved_to(at), pointer)
+    :tap_only(tap) => @press = :tap_only(tap.moved_to(at))
+    :dragging(held) => drag_to(target, held.grip, event)
+    :idle | :after_drag => {}
   }
-
-  held = @drag else return
-  if not @has_dragged and (at - held.start).length() < click_slop { return }
-  @has_dragged = true
-  @tap = none
-  @drag = Drag { ..held, at, target: point, is_outside: is_outside_bench(at) }
 }
 
+fn drag_to(target: Vector, grip: Grip, event: PointerEvent) {
+  at = in_window(event)
+  @press = :dragging(Drag { grip, pointer: event.id, at, target, is_outside: is_outside_bench(at) })
+}
+
+// Drops what's being dragged, if anything is, and lets go.
 pub fn release(event: PointerEvent) {
   if is_held_by_another(event) { return }
   if @carried is some(item) { workshop.select(item) }
   workshop.replace_design(@preview)
-  @drag = none
+  cancel()
 }
 
-pub fn cancel() { @drag = none }
+// Lets go without changing the board. A tap is kept for `lift_finger`, even if the browser has
+// taken the finger to scroll with, since the page may have had nowhere to go.
+pub fn cancel() {
+  match @press {
+    :on_grip(_, _, _) => @press = :idle
+    :on_button(tap, _) => @press = :tap_only(tap)
+    :dragging(_) => @press = :after_drag
+    :idle | :tap_only(_) | :after_drag => {}
+  }
+}
 
-// The browser ends a drag from a button with a click on it, which mustn't count as a pick.
-pub fn caused(click: PointerEvent) -> Bool { @has_dragged and click.click_count > 0 }
+// The browser ends a drag from a button with a click on it, which mustn't count as a pick. A click
+// that's made by a key has a count of 0, and always picks.
+pub fn click_button(item: Item, click: PointerEvent) {
+  ends_a_drag = @press is :dragging(_) | :after_drag and click.click_count > 0
+  if not ends_a_drag { workshop.pick(item) }
+}
+
+// A browser sends no click for a finger that has slipped far, so any that has slipped picks here.
+pub fn lift_finger(item: Item, touch: TouchEvent) {
+  :on_button(tap, _) | :tap_only(tap) = @press else return
+  finger = touch.changed_touches.first() else return
+  has_stayed = tap.is_on_button(Vector { x: finger.client_x, y: finger.client_y })
+    and tap.scroll == window.scroll_y
+  if tap.item == item and tap.has_slipped and has_stayed {
+    // The pick may move the basket, so a click that did follow could land on something else.
+    if touch.cancelable { touch.prevent_default() }
+    workshop.pick(item)
+  }
+}
 
 task drop_on_leaving {
   loop {

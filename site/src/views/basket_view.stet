@@ -14,7 +14,7 @@ pub view Basket() {
         class.aboard={is_aboard}
         aria-label={if is_aboard { "{item.label}, on the board" } else { "{item.label}" }}
         aria-pressed={workshop.selected == item}
-        on.click={if not dragging.caused(event) { workshop.pick(item) }}
+        on.click={dragging.click_button(item, event)}
         on.pointerdown={dragging.press_button(item, event)}
         on.pointermove={dragging.move(event)}
         on.pointerup={dragging.release(event)}
