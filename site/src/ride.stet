@@ -5,7 +5,7 @@
 pub const pace_percent = 80
 
 // A nose that's deeper than this is buried.
-pub const buried_depth = 12
+const buried_depth = 12
 
 // The judge looks this often, and a wave is caught once it has been held for a second.
 pub const sightings_a_second = 60
@@ -18,13 +18,15 @@ pub data Sighting { x: Int, speed: Int, nose_depth: Int, is_upright: Bool, face:
 
 pub fn Sighting.is_on_face(self) -> Bool { @face is some(face) and face.crest <= @x <= face.foot }
 
+pub fn Sighting.is_nose_buried(self) -> Bool { @nose_depth > buried_depth }
+
 pub type Standing = riding(wave: Int) | off_the_face | capsized | nose_buried | too_slow
 
 pub fn standing(sighting: Sighting) -> Standing {
   claim every wave: Int { (result == :riding(wave)) == keeps_pace(sighting, wave) }
 
   if not sighting.is_upright { return :capsized }
-  if sighting.nose_depth > buried_depth { return :nose_buried }
+  if sighting.is_nose_buried() { return :nose_buried }
   face = sighting.face else return :off_the_face
   if not sighting.is_on_face() { return :off_the_face }
   if sighting.speed * 100 < face.speed * pace_percent { return :too_slow }

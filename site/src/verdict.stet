@@ -2,11 +2,14 @@
 import ./bath { Flotation }
 import ./beaches { Beach }
 import ./goals { meters_for }
-import ./ride { Ride, buried_depth, sightings_a_second, standing }
+import ./ride { Ride, Sighting, sightings_a_second }
 import ./voyage { Frame, Voyage }
 
 // A board whose nose is this many degrees above the slope of the water is sitting on its tail.
 const tail_heavy_degrees = 3.0
+
+// A ride that ends fewer centimeters than this from the foot of the face has outrun the wave.
+const near_foot_centimeters = 10
 
 pub table Verdict | headline: Str {
   sank            | "It sank"
@@ -19,6 +22,18 @@ pub table Verdict | headline: Str {
   dropped         | "The wave left it behind"
   late            | "It reached the beach, but started late"
   ashore          | "It rode all the way in"
+}
+
+table Mishap | verdict: Verdict {
+  capsize    | :flipped
+  dive       | :buried
+}
+
+fn Mishap.is_seen_in(self, sighting: Sighting) -> Bool {
+  match self {
+    :capsize => not sighting.is_upright
+    :dive => sighting.is_nose_buried()
+  }
 }
 
 // Whether a frame shows the capsize or the dive that a verdict blames.
@@ -61,7 +76,7 @@ pub fn verdict(voyage: Voyage, flotation: Flotation, beach: Beach) -> Verdict {
   match flotation {
     :sinks => :sank
     // The waves may hold up a board that would topple in calm water.
-    :capsizes if first_spell(voyage.frames, :toppled) is not none => :toppled
+    :capsizes if start_of_costly(:capsize, voyage.frames) is not none => :toppled
     else => why_no_ride(voyage.frames)
   }
 }
@@ -72,60 +87,53 @@ fn how_ride_ended(frames: [Frame], ride: Ride, beach: Beach) -> Verdict {
     return if ride.centimeters < meters_for(beach, :long_ride) * 100 { :late } else { :ashore }
   }
 
-  // A dive takes a moment, and the board may slow down or leave the face before its nose is under.
-  if mishap(frames[ride.last..min(frames.size, ride.last + sightings_a_second)]) is some(cause) {
-    return cause
-  }
-
+  if mishap_at_ride_end(frames, ride) is some(mishap) { return mishap.verdict }
   face = last.sighting.face else panic("a ride has no face")
-  if face.foot - last.sighting.x < 10 { :outran } else { :dropped }
+  if face.foot - last.sighting.x < near_foot_centimeters { :outran } else { :dropped }
 }
 
-fn why_no_ride(frames: [Frame]) -> Verdict {
-  // The earlier is blamed, since a dive often ends in a flip.
-  match (first_spell(frames, :buried), first_spell(frames, :flipped)) {
-    (some(dive), some(capsize)) => return if dive < capsize { :buried } else { :flipped }
-    (some(_), none) => return :buried
-    (none, some(_)) => return :flipped
-    (none, none) => {}
-  }
-
-  fastest = frames.max_by(frame => frame.sighting.speed) else panic("a voyage has no frames")
-  if fastest.degrees_above_slope() > tail_heavy_degrees { :tail_heavy } else { :draggy }
-}
-
-// Where the first dive, or else capsize, begins that lasts half a second or meets a wave's face.
-fn first_spell(frames: [Frame], blamed: Verdict) -> Int? {
-  claim (result is not none) == could_cost_a_ride(blamed, frames)
-
-  var start = 0
-  for at, frame in frames {
-    invariant 0 <= start <= at and every i in start..at { shows(frames[i], blamed) }
-
-    seen = frame.sighting
-    is_going_on = if blamed == :buried {
-      seen.nose_depth > buried_depth
-    } else {
-      not seen.is_upright
-    }
-
-    if not is_going_on {
-      start = at + 1
-    } else if at + 1 - start >= sightings_a_second / 2 or seen.is_on_face() {
-      return start
+// Any mishap in the second after a ride counts, however brief. A dive takes a moment, and the board
+// may slow down or leave the face before its nose is under. The first is blamed, since a dive often
+// ends in a flip, and a frame that shows both is a capsize.
+fn mishap_at_ride_end(frames: [Frame], ride: Ride) -> Mishap? {
+  for frame in frames[ride.last..min(frames.size, ride.last + sightings_a_second)] {
+    for mishap in Mishap.all {
+      if mishap.is_seen_in(frame.sighting) { return mishap }
     }
   }
 
   none
 }
 
-// The first accident in these frames, since a dive often ends in a flip.
-fn mishap(frames: [Frame]) -> Verdict? {
-  for frame in frames {
-    match standing(frame.sighting) {
-      :nose_buried => return :buried
-      :capsized => return :flipped
-      else => continue
+fn why_no_ride(frames: [Frame]) -> Verdict {
+  if mishap_with_no_ride(frames) is some(mishap) { return mishap.verdict }
+  fastest = frames.max_by(frame => frame.sighting.speed) else panic("a voyage has no frames")
+  if fastest.degrees_above_slope() > tail_heavy_degrees { :tail_heavy } else { :draggy }
+}
+
+// With no ride, only a mishap that could have cost one counts. The one that began first is blamed,
+// and a tie goes to the capsize.
+fn mishap_with_no_ride(frames: [Frame]) -> Mishap? {
+  match (start_of_costly(:dive, frames), start_of_costly(:capsize, frames)) {
+    (some(dive), some(capsize)) => if dive < capsize { :dive } else { :capsize }
+    (some(_), none) => :dive
+    (none, some(_)) => :capsize
+    (none, none) => none
+  }
+}
+
+// The frame that begins the first such mishap to last half a second, or to meet a wave's face.
+fn start_of_costly(mishap: Mishap, frames: [Frame]) -> Int? {
+  claim (result is not none) == could_cost_a_ride(mishap.verdict, frames)
+
+  var start = 0
+  for at, frame in frames {
+    invariant 0 <= start <= at and every i in start..at { shows(frames[i], mishap.verdict) }
+
+    if not mishap.is_seen_in(frame.sighting) {
+      start = at + 1
+    } else if at + 1 - start >= sightings_a_second / 2 or frame.sighting.is_on_face() {
+      return start
     }
   }
 

@@ -47,6 +47,18 @@ test "a ride that ends at the foot of the face has outrun the wave" {
   expect how_ride_ended(frames, ride, :cove) == :outran
 }
 
+test "in the second after a ride, even one frame's mishap is blamed, and a capsize in a tie" {
+  voyage = Voyage(Craft(build(15, [(:jug, :belly(4))])), Beach.cove.surf())
+  ride = voyage.ride else panic("there was no ride")
+  var frames = voyage.frames
+  frames[ride.last + 60].sighting.is_upright = false
+  expect how_ride_ended(frames, ride, :cove) == :dropped
+  frames[ride.last + 59].sighting.nose_depth = 13
+  expect how_ride_ended(frames, ride, :cove) == :buried
+  frames[ride.last + 59].sighting.is_upright = false
+  expect how_ride_ended(frames, ride, :cove) == :flipped
+}
+
 test "at each beach, a ride that's a centimeter short of the long ride is told that distance" {
   (beach, meters) = each(
     (Beach.cove, 45),
