@@ -40,39 +40,75 @@ table Tip                | words: Str {
   less_in_water          | "keep less in the water"
 }
 
-// The second list stands in when nothing in the first can be done.
-table remedies(ending: Verdict) -> (List<Tip>, List<Tip>) {
-  :sank            => ([:new_float, :weight_off], [])
-  :toppled         => ([:float_to_heavy_end], [:new_float_at_heavy_end, :weight_off])
-  :buried          => ([:bend_up, :weight_back, :floats_forward], [:new_float_at_nose, :weight_off])
-  :flipped         => ([:floats_apart, :weight_lower], [:new_float, :weight_off])
-  :tail_heavy      => ([:weight_forward, :floats_back], [:new_float_at_tail])
-  :draggy          => ([:floats_beneath, :fold_legs, :new_scoop], [:weight_off])
-  :outran          => ([:weight_back], [:floats_forward, :new_float_at_nose])
-  :dropped         => ([:tray_beneath, :less_in_water], [])
-  :late or :ashore => ([], [])
-}
-
+// All that each ending says. `ask` explains the lists.
 pub fn advice(ending: Verdict, beach: Beach, design: Design) -> Text {
-  asked = in_words(tips(ending, design))
   match ending {
-    :sank => "It weighs more than the water that it can push aside. {asked}."
-    :toppled => "It won't lie flat even in the bath. {asked}."
-    :buried | :flipped => "{asked}."
-    :tail_heavy => "It sat on its tail while the waves rolled under. {asked}."
-    :draggy => "It dragged too much to be caught. {asked}."
-    :outran => "It ran off the foot of the face. {asked} to hold it higher."
-    :dropped => "Drag caught up with it. {asked}."
+    :sank => {
+      asked = ask(design, [:new_float, :weight_off])
+      "It weighs more than the water that it can push aside. {asked}."
+    }
+    :toppled => {
+      asked = ask(design, [:float_to_heavy_end], spare: [:new_float_at_heavy_end, :weight_off])
+      "It won't lie flat even in the bath. {asked}."
+    }
+    :buried => {
+      asked = ask(
+        design,
+        [:bend_up, :weight_back, :floats_forward],
+        run_together: "Bend the nose up, or move weight back and floats forward",
+        spare: [:new_float_at_nose, :weight_off],
+      )
+      "{asked}."
+    }
+    :flipped => {
+      asked = ask(design, [:floats_apart, :weight_lower], spare: [:new_float, :weight_off])
+      "{asked}."
+    }
+    :tail_heavy => {
+      asked = ask(
+        design,
+        [:weight_forward, :floats_back],
+        run_together: "Move weight forward, or floats back",
+        spare: [:new_float_at_tail],
+      )
+      "It sat on its tail while the waves rolled under. {asked}."
+    }
+    :draggy => {
+      asked = ask(design, [:floats_beneath, :fold_legs, :new_scoop], spare: [:weight_off])
+      "It dragged too much to be caught. {asked}."
+    }
+    :outran => {
+      asked = ask(design, [:weight_back], spare: [:floats_forward, :new_float_at_nose])
+      "It ran off the foot of the face. {asked} to hold it higher."
+    }
+    :dropped => {
+      asked = ask(
+        design,
+        [:tray_beneath, :less_in_water],
+        run_together: "Let a tray do the skimming, and keep less in the water",
+      )
+      "Drag caught up with it. {asked}."
+    }
     :late => "The ride began too far in to make {meters_for(beach, :long_ride)} m. It has to be caught sooner, and hold on without a break."
     :ashore => "There's no more sea than that. Try it at another beach."
   }
 }
 
-fn tips(ending: Verdict, design: Design) -> List<Tip> {
+// Asks for those of the usual tips that can be done, in the words of `run_together` if all can. If
+// none can, it asks for the first spare one that can, or as a last resort for another bend.
+fn ask(design: Design, usual: [Tip], run_together: Str? = none, spare: [Tip] = []) -> Text {
+  chosen = tips(design, usual, spare)
+  if chosen == usual and run_together is some(words) { return words }
+  clauses = chosen.map(tip => tip.words)
+  last = clauses.size - 1
+  list = if last == 0 { "{clauses[0]}" } else { "{clauses[..last].join(", ")}, or {clauses[last]}" }
+  list[..1].upper_ascii() + list[1..]
+}
+
+fn tips(design: Design, usual: [Tip], spare: [Tip]) -> List<Tip> {
   claim result.size > 0
   claim every tip in result { has_the_means(tip, design) }
 
-  (usual, spare) = remedies(ending)
   possible = usual.filter(tip => can_be_done(tip, design))
   if not possible.is_empty() { return possible }
   [spare.first_where(tip => can_be_done(tip, design)) else :bend_again]
@@ -178,19 +214,4 @@ fn can_go_beneath(kind: Kind, design: Design) -> Bool {
       and design.fittings.get(item)?.spot is none | some(:deck(_))
       and has_strap(item, design, spot => spot is :belly(_))
   })
-}
-
-// A few lists read better when they're run together.
-fn in_words(tips: [Tip]) -> Text {
-  clauses = match tips {
-    [:bend_up, :weight_back, :floats_forward] =>
-      "bend the nose up, or move weight back and floats forward"
-    [:weight_forward, :floats_back] => "move weight forward, or floats back"
-    [:tray_beneath, :less_in_water] => "let a tray do the skimming, and keep less in the water"
-    [only] => "{only.words}"
-    else =>
-      "{tips[..tips.size - 1].map(tip => tip.words).join(", ")}, or {tips[tips.size - 1].words}"
-  }
-
-  clauses[..1].upper_ascii() + clauses[1..]
 }

@@ -173,6 +173,8 @@ test "nothing is sent past the end that it's at, and the iron stays on the flat 
   expect advice(:buried, :cove, at_the_ends) == "Bend the nose up."
   expect advice(:flipped, :cove, at_the_ends) == "Add a float."
   expect advice(:toppled, :cove, at_the_ends).ends_with("Move a float toward the heavy end.")
-  expect tips(:tail_heavy, build(0, [(:jug, :belly(4)), (:iron, :deck(6))])) == [:floats_back]
-  expect tips(:toppled, build(0, [(:jug, :belly(0)), (:sock, :deck(8))])) == [:float_to_heavy_end]
+  expect advice(:tail_heavy, :cove, build(0, [(:jug, :belly(4)), (:iron, :deck(6))]))
+    == "It sat on its tail while the waves rolled under. Move floats back."
+  expect advice(:toppled, :cove, build(0, [(:jug, :belly(0)), (:sock, :deck(8))]))
+    == "It won't lie flat even in the bath. Move a float toward the heavy end."
 }
