@@ -105,6 +105,23 @@ test "a board that a friend's replaces comes back with its spring and its tilts 
   expect (tab.copied() else "").ends_with("&board={code}")
 }
 
+// Players' browsers have this key and these fields, whatever the code calls them.
+const saved_key = "ironing-board.shelf"
+
+const saved_before = `{"board":{"nose":33,"legs":0,"spring":"lively","fittings":[]},"last_taken":{"nose":5,"legs":0,"spring":"lively","fittings":[]}}`
+
+test "a board that an earlier version set aside still opens, and is saved in the same form" {
+  tab = open_blank_tab()
+  tab.store(:local, saved_key, saved_before)
+  build_elsewhere(tab, 5, false)
+
+  // The board on the line is the last friend's board, so it doesn't replace the one set aside.
+  take_board(tab, bare_link(7))
+  expect tab.stored(:local, saved_key) == saved_before.replace(`"nose":5`, `"nose":7`)
+  tab.click(offer)
+  expect tab.value("Nose bend") == "33"
+}
+
 test "rebuilding the board that was set aside changes no beach, best or peg" {
   tab = build_my_board()
   launch(tab)
@@ -148,6 +165,14 @@ test "a tab that slept while my board was built sets it aside too, and Undo brin
   expect nose_set_aside(tab) == 33
   tab.click("Undo")
   expect tab.value("Nose bend") == "33" and tab.is_disabled("Undo")
+}
+
+test "taking a board that another tab has built too is no step to undo, and sets nothing aside" {
+  tab = open_tab(bare_link(33))
+  build_elsewhere(tab, 33, false)
+  tab.click("Tinker with this one instead")
+  expect on_the_line(tab) == ["33°", "0°"] and tab.is_disabled("Undo")
+  expect nose_set_aside(tab) is none and tab.stored(:session, "ironing-board.tab.design") is none
 }
 
 test "with no room to save, my board is still offered until a reload, and a notice says so" {
@@ -221,7 +246,7 @@ test "whatever is built, watched or taken, the right board stays set aside" {
 fn bare_link(nose: Int) -> Text { "/?beach=cove&board={nose}~0~lively" }
 
 fn nose_set_aside(tab: BrowserTab) -> Int? {
-  shelf = json.decode<Shelf>(try tab.stored(:local, "ironing-board.shelf"))
+  shelf = json.decode<Shelf>(try tab.stored(:local, saved_key))
   (try shelf.board).nose
 }
 
