@@ -50,7 +50,7 @@ claim before Tries.enter(_, place, board, distance, ending) {
 }
 
 // Only taking a friend's board sets one aside.
-claim never uses progress.set_aside except [workshop.adopt]
+claim never uses progress.set_board_aside except [workshop.take_friends_board]
 
 fn launch_or_return() {
   dragging.cancel()

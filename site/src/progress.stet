@@ -4,12 +4,14 @@ import ./beaches { Beach }
 import ./design { Design }
 import ./logbook { Logbook }
 import ./outing { Outing }
-import ./shelf { Shelf }
+import ./set_aside { SetAside }
 import ./tries { Tries, Try }
 
 live saved_logbook = storage.slot("ironing-board.logbook", Logbook())
-live saved_shelf = storage.slot("ironing-board.shelf", Shelf {})
 live saved_tries = storage.slot("ironing-board.tries", Map<Beach, Tries>())
+
+// The key has an older name, which browsers have saved under.
+live saved_set_aside = storage.slot("ironing-board.shelf", SetAside {})
 
 // A new tab starts with the board and the beach that were last changed in any tab.
 live saved_design = storage.slot("ironing-board.design", Design.starter())
@@ -23,7 +25,7 @@ live tab_beach =
   storage.slot("ironing-board.tab.beach", Beach.cove, area: :session, shows_notice: false)
 
 pub live logbook = @saved_logbook.value
-pub live shelved_design = @saved_shelf.value.board
+pub live board_set_aside = @saved_set_aside.value.board
 
 pub var beach = @tab_beach.found else @saved_beach.value
 
@@ -49,8 +51,8 @@ pub fn save_design(design: Design) {
   @tab_design.set(design)
 }
 
-pub fn set_aside(on_line: Design, taken: Design) {
-  @saved_shelf.change(it => it.make_way(on_line, taken))
+pub fn set_board_aside(on_line: Design, friends_board: Design) {
+  @saved_set_aside.change(it => it.make_way(on_line, friends_board))
 }
 
 pub fn pin(row: Try) {

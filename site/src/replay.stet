@@ -15,8 +15,8 @@ pub var outing: Outing? = none
 // It's chosen at the launch and by `compare`, so that no other tab can change it in mid-ride.
 pub var rival: Rival? = none
 
-// A borrowed board is one that came in a link.
-pub var is_borrowed = false
+// A friend's board is one that came in a link.
+pub var is_friends_board = false
 
 pub var playhead = 0.0
 pub var is_playing = false
@@ -34,7 +34,7 @@ pub live is_settled = @seen >= (@outing?.settling_frame() else 0)
 // A ride is saved at its launch, so that leaving can't lose it, but isn't shown until it's settled.
 pub live logbook = if @is_settled { progress.logbook } else { @logbook_at_launch }
 
-pub live tries = if @is_settled or @is_borrowed {
+pub live tries = if @is_settled or @is_friends_board {
   progress.tries
 } else {
   @tries_at_launch.pinned_like(progress.tries)
@@ -45,17 +45,17 @@ pub live frame = frame_number(@playhead)
 live last_frame = @outing?.last_frame() else 0
 
 pub fn launch(beach: Beach, design: Design) {
-  watch(beach, design)
-  @is_borrowed = false
+  watch_friends_board(beach, design)
+  @is_friends_board = false
   if @outing is some(launched) { progress.record(launched) }
 }
 
 // Plays a ride without entering it in the logbook.
-pub fn watch(beach: Beach, design: Design) {
+pub fn watch_friends_board(beach: Beach, design: Design) {
   @outing = Outing(beach, design)
   @logbook_at_launch = progress.logbook
   @tries_at_launch = progress.tries
-  @is_borrowed = true
+  @is_friends_board = true
   @playhead = 0.0
   @seen = 0
   @is_playing = true
@@ -76,7 +76,7 @@ pub fn compare(row: Try) {
 // Puts the board that's at sea in at another beach.
 pub fn move_to_beach(beach: Beach) {
   design = @outing?.design else return
-  if @is_borrowed { watch(beach, design) } else { launch(beach, design) }
+  if @is_friends_board { watch_friends_board(beach, design) } else { launch(beach, design) }
 }
 
 pub fn leave() {

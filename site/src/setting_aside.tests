@@ -8,7 +8,7 @@ import ./helpers/playing {
 }
 import ./helpers/reading { aboard, pegs_won }
 import ./helpers/samples { daring_link, decoded, duck_link, rinse_link }
-import ./shelf { Shelf }
+import ./set_aside { SetAside }
 
 with test_tabs
 
@@ -194,7 +194,7 @@ test "a friend's board is just as it came if only the spring of an iron in the b
   expect on_the_line(tab) == my_board
 }
 
-type Step = bend | adopt | watch | rebuild | reload | new_tab
+type Step = bend | tinker | watch | rebuild | reload | new_tab
 
 fn link_to(nose: Int) -> Text { rinse_link.replace("board=0", "board={nose}") }
 
@@ -202,8 +202,8 @@ test "whatever is built, watched or taken, the right board stays set aside" {
   set_time_limit(3m)
   var rng = random.new(each(1, 2))
   var tab = open_tab("/")
-  var line = 0, aside: Int? = none, last_taken: Int? = none
-  steps = Step.all[..] + [Step.adopt, :adopt]
+  var line = 0, aside: Int? = none, last_friends: Int? = none
+  steps = Step.all[..] + [Step.tinker, :tinker]
   for _ in 0..30 {
     // The boards differ only in their noses, and there are few, so that two are often the same.
     nose = rng.below(4)
@@ -212,10 +212,10 @@ test "whatever is built, watched or taken, the right board stays set aside" {
         tab.type("Nose bend", "{nose}")
         line = nose
       }
-      :adopt => {
+      :tinker => {
         take_board(tab, link_to(nose))
-        if line != nose and (aside is none or line != last_taken) { aside = line }
-        (line, last_taken) = (nose, nose)
+        if line != nose and (aside is none or line != last_friends) { aside = line }
+        (line, last_friends) = (nose, nose)
       }
       :watch => {
         tab.visit(link_to(nose))
@@ -246,8 +246,8 @@ test "whatever is built, watched or taken, the right board stays set aside" {
 fn bare_link(nose: Int) -> Text { "/?beach=cove&board={nose}~0~lively" }
 
 fn nose_set_aside(tab: BrowserTab) -> Int? {
-  shelf = json.decode<Shelf>(try tab.stored(:local, saved_key))
-  (try shelf.board).nose
+  saved = json.decode<SetAside>(try tab.stored(:local, saved_key))
+  (try saved.board).nose
 }
 
 // Saves a board as another tab would. A tab that's asleep doesn't hear of it.
@@ -262,7 +262,7 @@ test "whatever this tab and others have done before a board is taken, it's mine 
   var rng = random.new(each(1, 2))
   var tab = new_tab()
   take_board(tab, bare_link(3))
-  var own: Int? = 3, newest = 3, aside = 0, last_taken = 3
+  var own: Int? = 3, newest = 3, aside = 0, last_friends = 3
   for round in 0..15 {
     if rng.below(2) == 0 {
       tab.close()
@@ -282,8 +282,8 @@ test "whatever this tab and others have done before a board is taken, it's mine 
       else => {}
     }
 
-    taken = rng.below(4)
-    tab.visit(bare_link(taken))
+    friends = rng.below(4)
+    tab.visit(bare_link(friends))
     if rng.below(2) == 0 {
       newest = 30 + round
       build_elsewhere(tab, newest, rng.below(2) == 0)
@@ -291,10 +291,10 @@ test "whatever this tab and others have done before a board is taken, it's mine 
 
     tab.click("Tinker with this one instead")
     mine = own else newest
-    if mine != taken and mine != last_taken { aside = mine }
-    if mine != taken { (own, newest) = (taken, taken) }
-    last_taken = taken
-    expect tab.value("Nose bend") == "{taken}" and nose_set_aside(tab) == aside
+    if mine != friends and mine != last_friends { aside = mine }
+    if mine != friends { (own, newest) = (friends, friends) }
+    last_friends = friends
+    expect tab.value("Nose bend") == "{friends}" and nose_set_aside(tab) == aside
   }
 }
 

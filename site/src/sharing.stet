@@ -40,7 +40,7 @@ pub action copy_link(outing: Outing) {
 pub fn open_link() {
   claim never uses progress.record
   claim never uses progress.save_design
-  claim never uses progress.set_aside
+  claim never uses progress.set_board_aside
   claim never uses workshop.change
 
   code = router.query("board") else return
@@ -50,7 +50,7 @@ pub fn open_link() {
   router.replace("?")
   if (beach, board_code.decode(code)) is (some(place), some(design)) {
     progress.choose_beach(place)
-    replay.watch(place, design)
+    replay.watch_friends_board(place, design)
   } else {
     toasts.show("That link's board is damaged, so here is your own.", kind: :warning)
   }

@@ -221,7 +221,7 @@ fn all_but_the_board(tab: BrowserTab) -> List<Text?> {
   ["tries", "logbook", "shelf"].map(name => tab.stored(:local, "ironing-board.{name}"))
 }
 
-test "taking changes back leaves the tries, the pin, the logbook, the shelf and another tab alone" {
+test "taking changes back leaves the tries, the pin, the logbook, the board set aside and another tab alone" {
   tab = after_try_at_mangle()
   tab.click("Compare try 1")
   other = new_tab()

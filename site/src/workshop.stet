@@ -69,13 +69,13 @@ pub fn take_back(unwanted: Change, before: Design) {
 }
 
 // Puts a friend's board on the line. The player's own is set aside first.
-pub fn adopt(taken: Design) {
+pub fn take_friends_board(friends_board: Design) {
   // If this tab has changed no board, another may have built one since it was opened.
   progress.catch_up()
   @design = progress.last_design()
 
-  progress.set_aside(@design, taken)
-  replace_design(taken)
+  progress.set_board_aside(@design, friends_board)
+  replace_design(friends_board)
 }
 
 pub fn undo_change() {

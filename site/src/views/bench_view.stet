@@ -40,8 +40,8 @@ pub view Bench() {
       >
         <Icon name={icons.eraser}/>"Strip it"
       </button>
-      if progress.shelved_design is some(shelved) and shelved != workshop.design {
-        <button class="small" on.click={workshop.replace_design(shelved)}>
+      if progress.board_set_aside is some(set_aside) and set_aside != workshop.design {
+        <button class="small" on.click={workshop.replace_design(set_aside)}>
           "Rebuild the board you set aside"
         </button>
       }

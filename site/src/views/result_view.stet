@@ -18,7 +18,7 @@ pub view Result(outing: Outing) {
     <p class="distance">{meters_text(outing.centimeters_by(@frame))}</p>
     <div class="verdict" role="status">
       if replay.is_settled {
-        if not replay.is_borrowed { <News outing={outing}/> }
+        if not replay.is_friends_board { <News outing={outing}/> }
         <h2>{outing.verdict.headline}</h2>
         <p>{advice(outing.verdict, outing.beach, outing.design)}</p>
         if replay.rival is some(rival) {
@@ -42,25 +42,25 @@ pub view Result(outing: Outing) {
         <button class="small" on.click={replay.seek(outing.settling_frame())}>
           "Skip to the result"
         </button>
-      } else if not replay.is_borrowed {
+      } else if not replay.is_friends_board {
         <button class="small" on.click={sharing.copy_link(outing)}>
           <Icon name={icons.link}/>"Copy a link to this ride"
         </button>
       }
     </div>
   </section>
-  if replay.is_borrowed { <Borrowed outing={outing}/> }
+  if replay.is_friends_board { <FriendsBoard outing={outing}/> }
 }
 
-view Borrowed(outing: Outing) {
-  fn adopt() {
-    workshop.adopt(outing.design)
+view FriendsBoard(outing: Outing) {
+  fn tinker() {
+    workshop.take_friends_board(outing.design)
     replay.leave()
   }
 
   <section class="card" aria-label="A friend's board">
     <p>"This board came in a link. Yours is still on the line."</p>
-    <button class="small" on.click={adopt()}>"Tinker with this one instead"</button>
+    <button class="small" on.click={tinker()}>"Tinker with this one instead"</button>
   </section>
 }
 
