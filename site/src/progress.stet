@@ -41,18 +41,22 @@ pub fn choose_beach(chosen: Beach) {
   @tab_beach.set(chosen)
 }
 
+// The board that was last changed in this tab, or else in any.
 pub fn last_design() -> Design { @tab_design.found else @saved_design.value }
 
-// A tab that was asleep may have missed what the others saved.
-pub fn catch_up() { @saved_design.read_again() }
+// The same, even in a tab that was asleep and missed another's save.
+pub fn reread_last_design() -> Design {
+  @saved_design.read_again()
+  last_design()
+}
 
 pub fn save_design(design: Design) {
   @saved_design.set(design)
   @tab_design.set(design)
 }
 
-pub fn set_board_aside(on_line: Design, friends_board: Design) {
-  @saved_set_aside.change(it => it.make_way(on_line, friends_board))
+pub fn set_board_aside(replaced: Design, friends_board: Design) {
+  @saved_set_aside.change(it => it.make_way(replaced, friends_board))
 }
 
 pub fn pin(row: Try) {

@@ -44,18 +44,22 @@ pub live frame = frame_number(@playhead)
 
 live last_frame = @outing?.last_frame() else 0
 
+// Plays the ride of the player's own board, and records it.
 pub fn launch(beach: Beach, design: Design) {
-  watch_friends_board(beach, design)
-  @is_friends_board = false
+  start(beach, design, is_friends_board: false)
   if @outing is some(launched) { progress.record(launched) }
 }
 
-// Plays a ride without entering it in the logbook.
+// Plays the ride of a friend's board, which is never recorded.
 pub fn watch_friends_board(beach: Beach, design: Design) {
+  start(beach, design, is_friends_board: true)
+}
+
+fn start(beach: Beach, design: Design, is_friends_board: Bool) {
   @outing = Outing(beach, design)
+  @is_friends_board = is_friends_board
   @logbook_at_launch = progress.logbook
   @tries_at_launch = progress.tries
-  @is_friends_board = true
   @playhead = 0.0
   @seen = 0
   @is_playing = true

@@ -19,3 +19,12 @@ test "a first board isn't lost by taking its own link and then a friend's" {
   set_aside.make_way(Design.starter(), Design())
   expect set_aside.board == Design.starter()
 }
+
+test "a spring that can't be seen makes a board worth keeping only while nothing is set aside" {
+  var stiff = Design()
+  stiff.spring = :stiff
+  var empty = SetAside {}, full = SetAside { board: Design.starter() }
+  empty.make_way(stiff, Design())
+  full.make_way(stiff, Design())
+  expect empty.board == stiff and full.board == Design.starter()
+}

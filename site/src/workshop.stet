@@ -22,14 +22,19 @@ pub live can_redo = @history.can_redo()
 // The item whose settings are showing. It's always one that is on the board.
 pub live selected = if @chosen is some(item) and @design.has(item) { some(item) } else { none }
 
-fn change(dial: Dial? = none, make_change: fn(edit Design)) {
-  var changed = @design
+// A change is one step to undo, and is saved. It starts from the board on the line, unless `from`
+// gives another, which is then the one that Undo brings back.
+fn change(dial: Dial? = none, from: Design? = none, make_change: fn(edit Design)) {
+  before = from else @design
+  var changed = before
   make_change(edit changed)
-  if changed == @design { return }
-  if dial is none or dial != @dial_in_hand { @history.record(@design) }
-  @dial_in_hand = dial
-  @design = changed
-  progress.save_design(@design)
+  if changed != before {
+    if dial is none or dial != @dial_in_hand { @history.record(before) }
+    @dial_in_hand = dial
+    progress.save_design(changed)
+  }
+
+  if changed != @design { @design = changed }
 }
 
 pub fn release_dial() { @dial_in_hand = none }
@@ -68,14 +73,12 @@ pub fn take_back(unwanted: Change, before: Design) {
   replace_design(changed)
 }
 
-// Puts a friend's board on the line. The player's own is set aside first.
+// Puts a friend's board on the line, in place of the player's own. That isn't always the one that's
+// showing, since if this tab has changed no board, another may have built one since it was opened.
 pub fn take_friends_board(friends_board: Design) {
-  // If this tab has changed no board, another may have built one since it was opened.
-  progress.catch_up()
-  @design = progress.last_design()
-
-  progress.set_board_aside(@design, friends_board)
-  replace_design(friends_board)
+  own = progress.reread_last_design()
+  progress.set_board_aside(own, friends_board)
+  change(from: own, (edit it) => it = friends_board)
 }
 
 pub fn undo_change() {
