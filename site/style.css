@@ -5,8 +5,11 @@
 :root {
   --ink: #1d3349;
   --paper: #fdf6e7;
+  --card-paper: #fffdf8;
   --edge: #e6d8b8;
   --sunny: #ffd93b;
+  --launch-height: 46px;
+  --launch-inset: 10px; /* On a phone, the launch button floats this far above the window's bottom. */
   --radius: 10px;
   --font-size: 15px;
   --font-sans: ui-rounded, "Trebuchet MS", system-ui, sans-serif;
@@ -38,7 +41,7 @@ hgroup p { margin: 2px 0 0; font-size: 0.88rem }
 /* The picture stays in view beside a long list of tries. */
 .scene { position: sticky; top: 10px; z-index: 1 }
 
-.card { display: grid; gap: 6px; padding: 10px 14px; border: 1.5px solid var(--edge); border-radius: 14px; background: #fffdf8; box-shadow: none }
+.card { display: grid; gap: 6px; padding: 10px 14px; border: 1.5px solid var(--edge); border-radius: 14px; background: var(--card-paper); box-shadow: none }
 .card p { margin: 0; font-size: 0.88rem }
 
 canvas { display: block }
@@ -51,7 +54,7 @@ canvas { display: block }
 /* The beaches and their pegs */
 
 [role="tablist"] { gap: 6px; max-width: 100%; padding: 2px; border: 0; box-shadow: none }
-[role="tab"] { display: grid; gap: 3px; justify-items: center; height: auto; padding: 6px 12px 7px; border: 1.5px solid var(--edge); border-radius: 12px; color: var(--ink); background: #fffdf8; box-shadow: none; font-size: 0.88rem; font-weight: 700 }
+[role="tab"] { display: grid; gap: 3px; justify-items: center; height: auto; padding: 6px 12px 7px; border: 1.5px solid var(--edge); border-radius: 12px; color: var(--ink); background: var(--card-paper); box-shadow: none; font-size: 0.88rem; font-weight: 700 }
 [role="tab"][aria-selected="true"] { border-color: var(--ink); color: #fff; background: var(--ink) }
 
 .pegs { display: flex; gap: 3px }
@@ -82,21 +85,24 @@ canvas { display: block }
 .tries button { padding-inline: 7px; font-size: 0.8rem }
 .tries [aria-pressed="true"] { background: var(--sunny); box-shadow: inset 0 0 0 1.5px var(--ink) }
 
+/* The list of changes. It's `as-text` in a result, and `as-buttons` in the workshop. */
+
 .changes ul { display: flex; flex-wrap: wrap; gap: 3px; margin: 4px 0 0; padding: 0; list-style: none }
 .changes li { display: flex; margin: 0; font-size: 0.8rem; line-height: 1.35 }
-.result .changes li { padding: 1px 6px; border-radius: 6px; background: #f4ead0 }
+
+.changes.as-text h2 { font-size: 0.88rem; font-weight: 400 }
+.changes.as-text li { padding: 1px 6px; border-radius: 6px; background: #f4ead0 }
+
 .changes .heading { flex-wrap: wrap; row-gap: 0 }
 .changes small { font-size: 0.75rem }
 .changes button { min-height: 0; padding: 1px 5px; border: 1px solid #a87400; border-radius: 6px; background: #fff6cf; box-shadow: 0 1px 0 #a87400; font-size: 0.75rem; line-height: 1.25; cursor: pointer }
 .changes button:active { background: var(--sunny); box-shadow: none }
 @media (hover: hover) { .changes button:hover { background: var(--sunny) } }
-.card .margin { margin-top: 2px; padding-top: 6px; border-top: 1.5px solid var(--edge); font-weight: 700 }
-.result .changes h2 { font-size: 0.88rem; font-weight: 400 }
 
 /* Only a long list has to be packed tight to stay in view. */
 @media (min-width: 861px) {
-  .findings ul:not(:has(> :nth-child(9))) { gap: 5px }
-  .findings ul:not(:has(> :nth-child(9))) button { min-height: 28px; padding-inline: 8px; font-size: 0.8rem }
+  .changes.as-buttons ul:not(:has(> :nth-child(9))) { gap: 5px }
+  .changes.as-buttons ul:not(:has(> :nth-child(9))) button { min-height: 28px; padding-inline: 8px; font-size: 0.8rem }
 }
 
 /* The workshop */
@@ -107,7 +113,7 @@ canvas { display: block }
 .carried .item-icon { width: 110px; height: 80px }
 
 .tools { position: absolute; top: 10px; left: 10px; display: flex; flex-wrap: wrap; gap: 6px; pointer-events: none }
-.tools button { background: #fffdf8; opacity: 1; pointer-events: auto }
+.tools button { background: var(--card-paper); opacity: 1; pointer-events: auto }
 .tools button:disabled { color: #9aa3ab }
 
 .basket {
@@ -129,7 +135,7 @@ canvas { display: block }
   gap: 2px;
   padding: 6px 0;
   border-radius: 10px;
-  background: #fffdf8;
+  background: var(--card-paper);
   box-shadow: 0 2px 0 #8c5f2a;
   font-size: 0.72rem;
   line-height: 1.15;
@@ -146,6 +152,10 @@ canvas { display: block }
 .basket button[aria-pressed="true"] { background: var(--sunny) }
 .item-icon { width: 54px; height: 42px }
 
+@media (max-width: 1180px) {
+  .basket { grid-template-columns: repeat(6, minmax(0, 1fr)) }
+}
+
 #bath { width: 100%; aspect-ratio: 3 / 1; max-height: 160px; border-radius: 8px }
 .bath .bad { color: #c2321f; font-weight: 700 }
 
@@ -158,7 +168,7 @@ canvas { display: block }
 
 /* The replay */
 
-.launch { min-height: 46px; border: 2px solid var(--ink); border-radius: 14px; font-size: 1.1rem; font-weight: 700 }
+.launch { min-height: var(--launch-height); border: 2px solid var(--ink); border-radius: 14px; font-size: 1.1rem; font-weight: 700 }
 
 #sea { height: clamp(280px, 100dvh - 380px, 620px) }
 .overlay { position: absolute; inset: auto 10px 10px; display: flex; gap: 6px; justify-content: space-between; pointer-events: none }
@@ -172,7 +182,7 @@ canvas { display: block }
 .clock { font-variant-numeric: tabular-nums }
 
 .charts { display: grid; gap: 6px; margin-top: -6px }
-.gauge canvas { width: 100%; height: 66px; border-radius: 8px; background: #fffdf8; box-shadow: 0 0 0 1.5px var(--edge); cursor: col-resize; touch-action: pan-y }
+.gauge canvas { width: 100%; height: 66px; border-radius: 8px; background: var(--card-paper); box-shadow: 0 0 0 1.5px var(--edge); cursor: col-resize; touch-action: pan-y }
 .readings { display: grid; grid-template-columns: 78px minmax(0, 1fr); align-items: center; padding-right: 12px }
 .readings h2 { font-size: 0.95rem }
 .readings ul { margin: 0; padding: 0; list-style: none; font-size: 0.82rem }
@@ -191,6 +201,7 @@ canvas { display: block }
 
 @keyframes pop { from { scale: 0.3 } 70% { scale: 1.15 } }
 
+.card .margin { margin-top: 2px; padding-top: 6px; border-top: 1.5px solid var(--edge); font-weight: 700 }
 .card .distance { font-size: 2.8rem; font-weight: 800; font-variant-numeric: tabular-nums; line-height: 1 }
 
 /* The notices. They keep clear of the launch button, which is at the top right or along the bottom. */
@@ -205,17 +216,8 @@ canvas { display: block }
   .toasts { --toasts-inset: 4px auto auto 12px; width: min(100% - 24px, 480px) }
 }
 
-/* The look makes room for Stet's own notice at the page's end, which would lift the button into it. */
-@media (max-width: 860px) {
-  #notices { bottom: 68px }
-  body { padding-bottom: 0 }
-}
+/* A phone, or any narrow window. There's one column, in the order that things are needed. */
 
-@media (max-width: 1180px) {
-  .basket { grid-template-columns: repeat(6, minmax(0, 1fr)) }
-}
-
-/* On a phone there's one column, in the order that things are needed. */
 @media (max-width: 860px) {
   .page { grid-template-columns: minmax(0, 1fr); padding: 12px }
   h1 { font-size: 1.45rem }
@@ -228,8 +230,14 @@ canvas { display: block }
   .layout { grid-template-columns: minmax(0, 1fr); gap: 10px }
   .scene, .side-panel { display: contents }
   .framed, .transport, .basket, .item-settings, .result { order: -1 }
-  .launch { position: sticky; z-index: 1; bottom: 10px; order: 1; box-shadow: 0 4px 14px #0004 }
+  .launch { position: sticky; z-index: 1; bottom: var(--launch-inset); order: 1; box-shadow: 0 4px 14px #0004 }
   .item-settings, .result { min-height: 0 }
+
+  /* Stet's own notice goes just above the launch button. */
+  #notices { bottom: calc(var(--launch-inset) + var(--launch-height) + 12px) }
+
+  /* The look makes room for that notice at the page's end, which would lift the button into it. */
+  body { padding-bottom: 0 }
 
   .stage, #sea { height: auto; aspect-ratio: 5 / 4; max-height: 70dvh }
 
@@ -238,7 +246,7 @@ canvas { display: block }
   .tools button { box-shadow: inset 0 0 0 1.5px var(--edge) }
 
   /* Each change is big enough for a finger. */
-  .findings ul { gap: 7px 6px }
+  .changes.as-buttons ul { gap: 7px 6px }
   .changes button { min-height: 36px; padding-inline: 10px; font-size: 0.85rem }
 
   .overlay { inset: auto 6px 6px }

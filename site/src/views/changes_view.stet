@@ -9,7 +9,7 @@ import ../replay
 import ../workshop
 
 pub view Changes(number: Int, before: Design, after: Design) {
-  <div class="changes">
+  <div class="changes as-text">
     <h2>"Since try {number}"</h2>
     <ul>
       for change in changes(before, after) key change.words() { <li>{change.words()}</li> }
@@ -49,7 +49,7 @@ pub view WorkshopChanges() {
     // The card takes the focus from a button that goes. Each try has its own buttons, so that a key
     // that's held down can't go on to take back the next try's change.
     <section class="card" aria-label="What's changed" tabindex="-1">
-      <div class="changes" key={rival.number}>
+      <div class="changes as-buttons" key={rival.number}>
         <div class="heading">
           <h2>"Since try {rival.number}"</h2>
           <small id="changes-hint">"Press one to take it back."</small>
