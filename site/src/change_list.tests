@@ -1,6 +1,8 @@
 // The list of what's changed since the rival. Pressing a change is in taking_back.tests.
-import test_tabs { css, open_blank_tab }
-import ./helpers/playing { go_back, launch, new_tab, skip, take_and_launch, take_board, try_noses }
+import test_tabs { css }
+import ./helpers/playing {
+  go_back, launch, new_phone, new_tab, skip, take_and_launch, take_board, try_noses,
+}
 import ./helpers/pointing { hold_over_strap }
 import ./helpers/reading { changes, numbers }
 import ./helpers/samples { laden_code }
@@ -56,12 +58,9 @@ test "at 1280 by 800, even the longest list of changes is in view while building
 }
 
 test "at 1280 by 800, the list with the most and the widest buttons is in view" {
-  tab = open_blank_tab()
-
   // A touch screen makes the controls above the list taller.
-  if each(false, true) { tab.add_touch_screen() }
+  tab = if each(false, true) { new_phone() } else { new_tab() }
   tab.resize(1280, 800)
-  tab.set_frame_rate(5)
   take_and_launch(tab, "/?beach=cove&board={laden_code(0, "lively")}")
   tilted = "tea_tray.9.-19~baking_sheet.10.-19~dustpan.11.-19~saucepan.12.-19"
   take_board(tab, "/?beach=cove&board=-9~40~slack~iron.1.0~{tilted}")
