@@ -113,7 +113,7 @@ If a link can't be copied, a notice shows it, with "Try again", until you dismis
 
 ### Keys, fingers and notices
 
-Ctrl+Z and Ctrl+Shift+Z undo and redo, Delete or Backspace puts the selected thing back, and K pauses the replay. Escape ends a drag, and so does any other shortcut, or pressing a change. While your board is at sea, the arrow keys launch it at each beach that they pass.
+Ctrl+Z and Ctrl+Shift+Z undo and redo, Delete or Backspace puts the selected thing back, and K pauses the replay. Escape ends a drag, and so does any other shortcut, or pressing a change. While your board is at sea, the arrow keys in the row of beaches launch it at each one that they pass.
 
 A press that stays on one thing's button, and doesn't scroll the page, is a click however far it slips. A swipe that scrolls the page only scrolls, even from a chart or a slider. So those follow a finger once it has gone sideways, or has lifted.
 
